@@ -1,6 +1,6 @@
 must be proved
 must only panic explicitly
 
-import ./timing
+import ./constraints
 
 fn main() {}
