@@ -2,5 +2,6 @@ must be proved
 must only panic explicitly
 
 import ./constraints
+import ./totals
 
 fn main() {}
