@@ -2,6 +2,6 @@ must be proved
 must only panic explicitly
 
 import ./constraints
-import ./totals
+import ./domain
 
 fn main() {}
