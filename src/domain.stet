@@ -13,7 +13,7 @@ pub type Domain { pub readonly totals: Totals, pub readonly endpoints: Map<Text,
   }
 
 pub fn Domain.new() -> Domain {
-  claim result.endpoints.is_empty() and result.totals.both.checks == 0
+  claim result.endpoints.is_empty() and identical(result.totals, Totals())
 
   Domain { totals: Totals(), endpoints: Map() }
 }
@@ -29,6 +29,12 @@ pub fn Domain.add(edit self, end: Text, kind: Kind, slack: Int) {
   claim every other: Text {
     other == end or identical(@endpoints.get(other), (old @endpoints).get(other))
   }
+
+  // The same in numbers, which the proofs of the sums need.
+  claim @totals.setup.total
+    == old @totals.setup.total + if kind is :setup { min(slack, 0) } else { 0 }
+  claim @totals.hold.total == old @totals.hold.total + if kind is :hold { min(slack, 0) } else { 0 }
+  claim @totals.both.worst == min(old @totals.both.worst, slack)
 
   @endpoints.get_or_insert(end, Totals()).add(kind, slack)
   @totals.add(kind, slack)

@@ -1,7 +1,6 @@
 must be proved
 must only panic explicitly
 
-import ./constraints
-import ./domain
+import ./ledger
 
 fn main() {}

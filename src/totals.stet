@@ -48,7 +48,11 @@ pub type Totals {
   claim @both.worst == min(@setup.worst, @hold.worst)
   claim @both.total == @setup.total + @hold.total
 
-pub fn Totals.new() -> Totals { Totals {} }
+pub fn Totals.new() -> Totals {
+  claim result.both.checks == 0
+
+  Totals {}
+}
 
 // Whether `after` is `before` with just this one check added.
 pub spec fn gained(before: Totals, after: Totals, kind: Kind, slack: Int) -> Bool {
@@ -64,6 +68,11 @@ pub fn Totals.add(edit self, kind: Kind, slack: Int) {
   require @both.has_room_for(slack)
 
   claim gained(old self, self, kind, slack)
+
+  // The same in numbers, which the proofs of the sums need.
+  claim @setup.total == old @setup.total + if kind is :setup { min(slack, 0) } else { 0 }
+  claim @hold.total == old @hold.total + if kind is :hold { min(slack, 0) } else { 0 }
+  claim @both.worst == min(old @both.worst, slack)
 
   @both.add(slack)
   match kind {

@@ -1,0 +1,110 @@
+// The ledger of one timing run: the slack of each endpoint, each clock and the whole design.
+
+import maps
+import ./constraints { Constraints }
+import ./domain { Domain }
+import ./timing { Check, Route }
+import ./totals { Totals, gained }
+
+// The constraints are fixed from the start, so no exception can come too late for its checks.
+pub type Ledger {
+  pub readonly constraints: Constraints,
+  pub readonly totals: Totals,
+  pub readonly domains: Map<Text, Domain>,  // by clock, for the clocks that have a check
+  applied: Set<Route>,                      // the exceptions that a check has matched
+}
+  claim @totals.setup.total == maps.sum(@domains, domain => domain.totals.setup.total)
+  claim @totals.hold.total == maps.sum(@domains, domain => domain.totals.hold.total)
+  claim @totals.both.total == maps.sum(@domains, domain => domain.totals.both.total)
+  claim every _, domain in @domains {
+    @totals.both.total <= domain.totals.both.total
+      and @totals.both.worst <= domain.totals.both.worst
+  }
+
+pub type Refusal =
+  | unknown_clock
+  | too_large  // the check's slack, or the design's total with it, doesn't fit in an Int
+
+pub fn Ledger.new(take constraints: Constraints) -> Ledger {
+  claim identical(result.constraints, constraints)
+  claim result.domains.is_empty() and result.totals.both.checks == 0
+
+  Ledger { constraints, totals: Totals(), domains: Map(), applied: Set() }
+}
+
+pub fn Ledger.clock(self, name: Text) -> Totals { @domains.get(name)?.totals else Totals() }
+
+// An endpoint that several clocks capture has separate totals for each.
+pub fn Ledger.endpoint(self, clock: Text, name: Text) -> Totals {
+  domain = @domains.get(clock) else return Totals()
+  domain.endpoint(name)
+}
+
+// Counts a check for its endpoint, its clock and the design, and returns its slack.
+pub fn Ledger.add(edit self, check: Check) -> ignorable Int fails Refusal {
+  spec before = old self
+  spec cycles = before.constraints.multicycles.get(check.route)
+
+  claim match before.constraints.periods.get(check.clock) {
+    none => fails :unknown_clock
+    some(period) => {
+      exact = check.slack(period, cycles)
+      fits = exact <= Int.max_value() and before.totals.both.total + exact >= Int.min_value()
+      if fits { succeeds and result == exact } else { fails :too_large }
+    }
+  }
+
+  claim if fails { identical(self, before) }
+  claim identical(@constraints, before.constraints)
+  claim if succeeds { gained(before.totals, @totals, check.kind, result) }
+  claim if succeeds {
+    gained(before.clock(check.clock), @clock(check.clock), check.kind, result)
+  }
+
+  claim if succeeds {
+    gained(
+      before.endpoint(check.clock, check.route.end),
+      @endpoint(check.clock, check.route.end),
+      check.kind,
+      result,
+    )
+  }
+
+  // No other clock or endpoint is charged.
+  claim every clock: Text {
+    clock == check.clock or identical(@domains.get(clock), before.domains.get(clock))
+  }
+
+  claim every end: Text {
+    end == check.route.end
+      or identical(@endpoint(check.clock, end), before.endpoint(check.clock, end))
+  }
+
+  period = @constraints.periods.get(check.clock) else fail :unknown_clock
+  multicycle = @constraints.multicycles.get(check.route)
+  slack = Int.of(check.slack(period, multicycle)) else fail :too_large
+
+  // No total is further from zero than the design's, so the others have room too.
+  if not @totals.both.has_room_for(slack) { fail :too_large }
+
+  if multicycle is not none { @applied.add(check.route) }
+  edit domain = @domains.get_or_insert(check.clock, Domain())
+  prove @totals.both.total <= domain.totals.both.total
+  prove domain.totals.both.has_room_for(slack)
+  domain.add(check.route.end, check.kind, slack)
+  @totals.add(check.kind, slack)
+  slack
+}
+
+// A run with no checks has shown nothing, so it doesn't meet timing.
+pub fn Ledger.meets_timing(self) -> Bool {
+  claim result
+    == (@totals.both.slacks.size > 0 and every slack in @totals.both.slacks { slack >= 0 })
+
+  @totals.both.checks > 0 and @totals.both.failing == 0
+}
+
+// The exceptions that no check has matched, which may be misspelled.
+pub fn Ledger.unused_exceptions(self) -> List<Route> {
+  @constraints.multicycles.keys().filter(route => not @applied.has(route))
+}

@@ -1,0 +1,62 @@
+import ./timing { Kind }
+
+fn check_of(kind: Kind, clock: Str, start: Str, end: Str, arrival: Int, required: Int) -> Check {
+  Check { kind, clock, route: Route { start, end }, arrival, required }
+}
+
+// Two clocks, and an exception of two cycles from a to z.
+fn empty_ledger() -> Ledger {
+  var constraints = Constraints()
+  constraints.add_clock("core", 1000)
+  constraints.add_clock("io", 4000)
+  constraints.add_multicycle(Route { start: "a", end: "z" }, 2)
+  Ledger(constraints)
+}
+
+test "an exception moves just its own path, by the period of the check's clock" {
+  var ledger = empty_ledger()
+  expect ledger.add(check_of(:setup, "core", "a", "z", 1500, 900)) == 1400
+  expect ledger.add(check_of(:hold, "core", "a", "z", 100, 20)) == -920
+  expect ledger.add(check_of(:setup, "io", "a", "z", 1500, 900)) == 7400
+  expect ledger.add(check_of(:setup, "core", "b", "z", 1500, 900)) == -600
+  expect ledger.add(check_of(:setup, "core", "a", "y", 1500, 900)) == -600
+  expect ledger.add(check_of(:setup, "core", "z", "a", 1500, 900)) == -600
+}
+
+test "an endpoint is charged under the clock that captured it" {
+  var ledger = empty_ledger()
+  ledger.add(check_of(:setup, "core", "b", "z", 910, 900))
+  ledger.add(check_of(:setup, "io", "b", "z", 930, 900))
+  ledger.add(check_of(:hold, "io", "b", "y", 15, 20))
+  expect ledger.endpoint("core", "z").both.total == -10
+  expect ledger.endpoint("io", "z").both.total == -30
+  expect ledger.clock("core").both.total == -10 and ledger.clock("io").both.total == -35
+  expect ledger.totals.both.total == -45 and ledger.totals.both.worst == -30
+}
+
+test "timing is met by a slack of zero, but not by an empty run" {
+  var ledger = empty_ledger()
+  expect not ledger.meets_timing()
+  ledger.add(check_of(:setup, "core", "b", "z", 900, 900))
+  expect ledger.meets_timing()
+  ledger.add(check_of(:hold, "core", "b", "z", 19, 20))
+  expect not ledger.meets_timing()
+}
+
+test "a check that can't be counted is refused" {
+  var ledger = empty_ledger()
+  most = Int.max_value()
+  expect ledger.add(check_of(:setup, "cor", "a", "z", 0, 0)) fails :unknown_clock
+  expect ledger.add(check_of(:setup, "core", "a", "z", 0, most)) fails :too_large
+  ledger.add(check_of(:setup, "core", "b", "z", most, 0))
+  expect ledger.add(check_of(:setup, "io", "b", "y", 2, 0)) fails :too_large
+  expect ledger.totals.both.checks == 1 and ledger.unused_exceptions().size == 1
+}
+
+test "an exception is unused until a check matches it" {
+  var ledger = empty_ledger()
+  ledger.add(check_of(:setup, "core", "a", "y", 0, 0))
+  expect ledger.unused_exceptions() == [Route { start: "a", end: "z" }]
+  ledger.add(check_of(:hold, "core", "a", "z", 0, 0))
+  expect ledger.unused_exceptions().is_empty()
+}
