@@ -1,6 +1,6 @@
 must be proved
 must only panic explicitly
 
-import ./ledger
+import ./ranking
 
 fn main() {}
