@@ -2,5 +2,6 @@ must be proved
 must only panic explicitly
 
 import ./ranking
+import ./statements
 
 fn main() {}

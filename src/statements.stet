@@ -1,0 +1,68 @@
+// One line of the input format, which README.md describes.
+
+import ./timing { Check, Cycles, Kind, Period, Route }
+
+pub type Statement = clock(name: Text, period: Period) | multicycle(Route, Cycles) | check(Check)
+
+pub table Malformed | message: LogLine {
+  not_utf8          | "the line isn't UTF-8"
+  carriage_return   | "lines must end in LF or CR LF"
+  unknown_keyword   | "expected clock, multicycle, setup or hold"
+  clock_fields      | "expected clock NAME PERIOD"
+  exception_fields  | "expected multicycle START END CYCLES"
+  check_fields      | "expected setup or hold, then CLOCK START END ARRIVAL REQUIRED"
+  bad_period        | "a period must be a whole number of picoseconds, at least 1, that fits in 64 bits"
+  bad_cycles        | "a cycle count must be a whole number, at least 1, that fits in 64 bits"
+  bad_time          | "a time must be a whole number of picoseconds that fits in 64 bits"
+}
+
+// Returns none for a line that's blank or only a comment.
+pub fn parse(line: [u8]) -> Statement? fails Malformed {
+  // If lines ended in a bare CR, one comment would hide every check after it.
+  if line.trim().has('\r') { fail :carriage_return }
+
+  words = words_before_comment(line)
+  keyword = try words.first()
+  fields = words[1..]
+  if keyword == "clock" { return parse_clock(fields) }
+  if keyword == "multicycle" { return parse_multicycle(fields) }
+  parse_check(Kind.from_name(keyword) else fail :unknown_keyword, fields)
+}
+
+fn words_before_comment(line: [u8]) -> List<Str> fails Malformed {
+  var words = List<Str>()
+  for word in line.words() {
+    if word.starts_with("#") { break }
+    words.push(word.utf8() else fail :not_utf8)
+  }
+
+  words
+}
+
+fn parse_clock(fields: [Str]) -> Statement fails Malformed {
+  [name, period] = fields else fail :clock_fields
+  :clock(name, positive(period) else fail :bad_period)
+}
+
+fn parse_multicycle(fields: [Str]) -> Statement fails Malformed {
+  [start, end, cycles] = fields else fail :exception_fields
+  :multicycle(Route { start, end }, positive(cycles) else fail :bad_cycles)
+}
+
+fn parse_check(kind: Kind, fields: [Str]) -> Statement fails Malformed {
+  [clock, start, end, arrival, required] = fields else fail :check_fields
+  :check(Check {
+    kind,
+    clock,
+    route: Route { start, end },
+    arrival: arrival.to_int() else fail :bad_time,
+    required: required.to_int() else fail :bad_time,
+  })
+}
+
+fn positive(word: Str) -> Int? {
+  claim if result is some(number) { number >= 1 }
+
+  number = try word.to_int()
+  if number >= 1 { number } else { none }
+}
