@@ -2,6 +2,6 @@ must be proved
 must only panic explicitly
 
 import ./ranking
-import ./statements
+import ./loading
 
 fn main() {}
