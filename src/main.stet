@@ -1,7 +1,7 @@
 must be proved
 must only panic explicitly
 
-import ./ranking
+import ./report
 import ./loading
 
 fn main() {}
