@@ -78,10 +78,15 @@ fn warnings(ledger: Ledger) -> Text {
 
 fn verdict(ledger: Ledger, failing_endpoints: Int) -> Text {
   all = ledger.totals.both
-  checks = all.checks.with_noun("check", "checks")
+  checks = counted(all.checks, "check")
   if ledger.meets_timing() { return "PASS: 0 of {checks} failed\n" }
   if all.checks == 0 { return "FAIL: there are no checks\n" }
 
-  endpoints = failing_endpoints.with_noun("endpoint", "endpoints")
+  endpoints = counted(failing_endpoints, "endpoint")
   "FAIL: {all.failing} of {checks} failed at {endpoints}, WNS {all.worst} ps, TNS {all.total} ps\n"
+}
+
+// `with_noun` would group the digits, which no other number in the report does.
+fn counted(count: Int, noun: Str) -> Text {
+  if count == 1 { "1 {noun}" } else { "{count} {noun}s" }
 }
