@@ -11,3 +11,15 @@
 4. An endpoint's worst slack is never greater than the slack of any one of its checks.
 5. Every failing endpoint is listed, and the one that misses by most comes first.
 6. A design never passes while a check fails, or because a check was skipped.
+
+## Other rules
+- A slack of exactly 0 passes.
+- Names are matched exactly, with no wildcards. They're UTF-8, have no spaces and don't start with `#`.
+- An exception applies to its path under every clock. One that matches no check gets a warning, which doesn't change the verdict.
+- A clock or an exception may be repeated with the same number. Another number is an error.
+- Each check line counts, even if it repeats another, since two paths can share their start and end.
+- An endpoint that several clocks capture is totaled, listed and counted once for each.
+- Endpoints with the same worst slack are ranked by total, then by name, then by clock.
+- Clocks are listed by name, including those with no checks.
+- Periods and cycle counts are at least 1. Times may be negative. A number, slack or total that doesn't fit in a signed 64-bit integer is an error.
+- Lines end in LF or CR LF, and a file may begin with a byte-order mark.

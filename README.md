@@ -1,3 +1,72 @@
 # Slack Budget Ledger
 
-Keeps the worst and total negative slack of a timing run's setup and hold checks, for each endpoint and each clock.
+Keeps the worst negative slack (WNS) and the total negative slack (TNS) of a timing run's setup and hold checks, for each endpoint and each clock. It's a library, with a command that prints a signoff report.
+
+## The command
+Build it with `stet release -o out/slack`. It reads the files that you name, or standard input.
+
+    $ out/slack example.txt
+    Endpoint  Clock  Fails  WNS ps  TNS ps  Failing  Checks
+    sum_q     core   setup     -60     -60        1       1
+    mul_q     core   both      -50     -80        2       2
+
+    Clock       Kind   WNS ps  TNS ps  Failing  Checks
+    core        setup     -60    -110        2       3
+    core        hold      -30     -30        1       1
+    core        both      -60    -140        3       4
+    all clocks  setup     -60    -110        2       3
+    all clocks  hold      -30     -30        1       1
+    all clocks  both      -60    -140        3       4
+
+    FAIL: 3 of 4 checks failed at 2 endpoints, WNS -60 ps, TNS -140 ps
+
+It exits with 0 if timing is met, and with 1 if a check fails or there are none. Input that can't be read or understood gives no report, only an error and exit code 2.
+
+Each line of input is one of these, in any order and any file. Times are whole picoseconds, and a word that starts with `#` begins a comment.
+
+    clock NAME PERIOD
+    multicycle START END CYCLES
+    setup CLOCK START END ARRIVAL REQUIRED
+    hold CLOCK START END ARRIVAL REQUIRED
+
+Give the required times as they are before any exception. Then, with periods of the check's clock:
+
+| Slack | No exception | An exception of N from START to END |
+|-|-|-|
+| setup | required − arrival | required + N periods − arrival |
+| hold | arrival − required | arrival − (required + (N − 1) periods) |
+
+**This N isn't SDC's.** `set_multicycle_path N` gives setup one period less than this does. See the open questions in NOTES.md.
+
+## The library
+From a file in src/:
+
+    import ./constraints { Constraints }
+    import ./ledger { Ledger }
+    import ./timing { Check, Route }
+
+    fn main() {
+      route = Route { start: "op_a", end: "mul_q" }
+      var constraints = Constraints()
+      constraints.add_clock("core", 1000)
+      constraints.add_multicycle(route, 2)
+
+      var ledger = Ledger(constraints)
+      ledger.add(Check { kind: :setup, clock: "core", route, arrival: 3000, required: 950 })
+      Console.print("{ledger.endpoint("core", "mul_q").both.worst}")  // -50
+      Console.print("{ledger.clock("core").setup.total}")             // -50
+    }
+
+`ranking.violators` lists a ledger's failing endpoints, `loading.load` builds a ledger from text, and `report.render` writes the report.
+
+## What's proved
+For every ledger and every check that's added to it:
+- An exception of N moves the setup edge N periods and the hold edge N − 1, never the same amount, and moves only the path that it names. It never hides a hold violation.
+- A check is counted once, with its exact slack, for its endpoint, its clock and the design, and for nothing else. It's refused only if its clock is unknown or a number won't fit in 64 bits, and then nothing changes.
+- A total is the sum of the failing checks alone. A clock's total is the sum of its endpoints', and the design's is the sum of its clocks'.
+- A worst slack is never greater than any of its checks' slacks. It's one of them, or 0 if none fails.
+- The ranking has every failing endpoint and no other, with the worst slack first.
+- Timing is met exactly when there's a check and none fails.
+
+## What's only tested
+Reading the input and passing each line to the ledger, the order of ties, that no endpoint is listed twice, the warnings about unused exceptions, the report's text and the exit codes. Whole reports are compared with a simple model on generated runs, and the built command is run on a million checks.
