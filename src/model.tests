@@ -3,13 +3,21 @@
 import ./loading { Source }
 import ./report
 
-// There are few names and small times, so that paths overlap and slacks tie.
-table ClockName | period: Int {
-  core          | 3
-  io            | 5
+// There are few names and small times, so that paths overlap and slacks tie. Both tables are in the
+// order of their labels, as the report is.
+table ClockName | label: Str   | period: Int {
+  upper         | "IO"         | 4
+  core          | "core"       | 3
+  io            | "io"         | 5
+  pll           | "pll/out[0]" | 2
 }
 
-type Point = a | b | c
+table Point | label: Str {
+  plain     | "a"
+  pin       | "top/u#1/ÿ_reg.D"
+  bit       | "top/u1/q_reg[3]"
+}
+
 type Time = Int where -12 <= it <= 12
 type Count = Int where 1 <= it <= 3
 type Side = setup | hold
@@ -48,7 +56,7 @@ fn endpoint_lines(rows: [Row], exceptions: Exceptions) -> List<Text> {
         Side.all.filter(side => own.any(row => row.side == side and slack_of(row, exceptions) < 0))
       failed = if sides is [side] { side.name } else { "both" }
       ranked.push(
-        (worst, missed.sum(), "{end.name} {clock.name} {failed} {numbers(own, exceptions)}")
+        (worst, missed.sum(), "{end.label} {clock.label} {failed} {numbers(own, exceptions)}")
       )
     }
   }
@@ -72,7 +80,7 @@ fn expected_lines(rows: [Row], exceptions: Exceptions) -> List<Text> {
   lines.extend(endpoints)
   lines.push("Clock Kind WNS ps TNS ps Failing Checks")
   for clock in ClockName.all {
-    lines.append(total_lines(clock.name, rows.filter(row => row.clock == clock), exceptions))
+    lines.append(total_lines(clock.label, rows.filter(row => row.clock == clock), exceptions))
   }
 
   lines.append(total_lines("all clocks", rows, exceptions))
@@ -81,7 +89,7 @@ fn expected_lines(rows: [Row], exceptions: Exceptions) -> List<Text> {
       if exceptions.has((start, end))
           and not rows.any(row => row.start == start and row.end == end) {
         lines.push(
-          "Warning: no check matches the multicycle exception from {start.name} to {end.name}"
+          "Warning: no check matches the multicycle exception from {start.label} to {end.label}"
         )
       }
     }
@@ -104,22 +112,24 @@ fn expected_lines(rows: [Row], exceptions: Exceptions) -> List<Text> {
 }
 
 // The report's lines, without padding or blank lines.
-fn reported_lines(input: [Text]) -> List<Text> {
-  ledger = loading.load([Source { name: "in", contents: input.join("\n").into_bytes() }])
-  text = report.render(ledger)
+fn reported_lines(input: [Text], lines_per_source: Int) -> List<Text> {
+  sources = input.chunks(lines_per_source)
+    .map(lines => Source { name: "in", contents: lines.join("\n").into_bytes() })
+  text = report.render(loading.load(sources))
   text.lines().filter(line => not line.is_empty()).map(line => line.words().list().join(" "))
 }
 
-test "the report matches the model, in either order of lines" (
+test "the report matches the model, however the lines are ordered and split into files" (
   rows: List<Row>,
   exceptions: Exceptions,
 ) {
-  input = ClockName.all.map(clock => "clock {clock.name} {clock.period}")
-    + exceptions.map((path, count) => "multicycle {path.0.name} {path.1.name} {count}")
+  input = ClockName.all.map(clock => "clock {clock.label} {clock.period}")
+    + exceptions.map((path, count) => "multicycle {path.0.label} {path.1.label} {count}")
     + rows.map(
-      row => "{row.side.name} {row.clock.name} {row.start.name} {row.end.name} {row.arrival} {row.required}"
+      row => "{row.side.name} {row.clock.label} {row.start.label} {row.end.label} {row.arrival} {row.required}"
     )
   expected = expected_lines(rows, exceptions)
-  expect reported_lines(input) == expected
-  expect reported_lines(input.reversed()) == expected
+  expect reported_lines(input, input.size) == expected
+  expect reported_lines(input.reversed(), input.size) == expected
+  expect reported_lines(input, 2) == expected
 }

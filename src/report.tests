@@ -65,3 +65,54 @@ test "a name can't send escape codes to the terminal" {
   expect not report_of("clock {name} 1\nmulticycle {name} b 2\nsetup {name} a {name} 1 0")
     .has('\u{1b}')
 }
+
+// The numbers in one printed row. `labels` are the words before them.
+data Printed { labels: List<Text>, worst: Int, total: Int, failing: Int }
+
+fn printed_rows(table: Str) -> List<Printed> {
+  table.lines()[1..].map(line => {
+    words = line.words().list()
+    numbers = words.last_items(4).map(word => word.to_int() else panic("not a number"))
+    labels: List<Text> = words[..words.size - 4].map(word => "{word}")
+    Printed { labels, worst: numbers[0], total: numbers[1], failing: numbers[2] }
+  })
+}
+
+// The worst slack, the total and the failing checks of several rows together.
+fn together(rows: [Printed]) -> (Int, Int, Int) {
+  (
+    rows.map(row => row.worst).min() else 0,
+    rows.sum(row => row.total),
+    rows.sum(row => row.failing),
+  )
+}
+
+test "the printed endpoints add up to the printed clocks, and those to the design" {
+  var input = ""
+  for clock in 0..30 { input.add("clock clk{clock} 100\n") }
+  for n in 0..1500 {
+    kind = if n % 3 == 0 { "hold" } else { "setup" }
+    input.add("{kind} clk{n % 29} top/d top/u1/q_reg[{n % 13}] {n * 37 % 101} 50\n")
+  }
+
+  [endpoint_text, clock_text, last_line] = report_of(input).split_text("\n\n").list() else {
+    panic("the report should have three sections")
+  }
+
+  endpoints = printed_rows(endpoint_text)
+  totals = printed_rows(clock_text)
+  expect endpoints.size > 300 and totals.size == 3 * 31
+  for clock in 0..30 {
+    expect together(totals.filter(row => row.labels == ["clk{clock}", "both"]))
+      == together(endpoints.filter(row => row.labels[1] == "clk{clock}"))
+  }
+
+  for kind in ["setup", "hold", "both"] {
+    expect together(totals.filter(row => row.labels == ["all", "clocks", kind]))
+      == together(totals.filter(row => row.labels[1] == kind))
+  }
+
+  (worst, total, failing) = together(endpoints)
+  expect last_line
+    == "FAIL: {failing} of 1500 checks failed at {endpoints.size} endpoints, WNS {worst} ps, TNS {total} ps\n"
+}
