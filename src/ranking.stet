@@ -23,9 +23,20 @@ fn violators_of(clock: Text, domain: Domain) -> List<Violator> {
       and identical(domain.endpoints.get(row.endpoint), row.totals)
   }
 
-  domain.endpoints.filter_map((endpoint, totals) => {
-    if totals.both.failing > 0 { Violator { clock, endpoint, totals } } else { none }
-  })
+  claim result.all_distinct(row => row.endpoint)
+  claim result.sum(row => row.totals.both.total) == domain.totals.both.total
+
+  var rows = List<Violator>()
+  for endpoint, totals in domain.endpoints {
+    invariant every row in rows { not _rest.has(row.endpoint) }
+    invariant rows.all_distinct(row => row.endpoint)
+    invariant rows.sum(row => row.totals.both.total)
+      == domain.totals.both.total - _rest.entry_list().sum(entry => entry.value.both.total)
+
+    if totals.both.failing > 0 { rows.push(Violator { clock, endpoint, totals }) }
+  }
+
+  rows
 }
 
 pub fn violators(ledger: Ledger) -> List<Violator> {
@@ -41,12 +52,24 @@ pub fn violators(ledger: Ledger) -> List<Violator> {
     row.totals.both.failing > 0 and identical(row.totals, ledger.endpoint(row.clock, row.endpoint))
   }
 
+  // None is listed twice, so the rows can be counted and added up.
+  claim result.all_distinct(row => (row.clock, row.endpoint))
+  claim result.sum(row => row.totals.both.total) == ledger.totals.both.total
+
   claim every i in 1..result.size {
     result[i - 1].totals.both.worst <= result[i].totals.both.worst
   }
 
   var rows = List<Violator>()
-  for clock, domain in ledger.domains { rows.append(violators_of(clock, domain)) }
+  for clock, domain in ledger.domains {
+    invariant every row in rows { not _rest.has(row.clock) }
+    invariant rows.all_distinct(row => (row.clock, row.endpoint))
+    invariant rows.sum(row => row.totals.both.total)
+      == ledger.totals.both.total - _rest.entry_list().sum(entry => entry.value.totals.both.total)
+
+    rows.append(violators_of(clock, domain))
+  }
+
   rows.sort_with((a, b) => a.ranks_before(b))
   rows
 }
