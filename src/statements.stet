@@ -16,8 +16,42 @@ pub table Malformed | message: LogLine {
   bad_time          | "a time must be a whole number of picoseconds that fits in 64 bits"
 }
 
+// The words of a line, without its comment.
+pub spec fn words_of(line: [u8]) -> List<List<u8>> {
+  words = line.word_list()
+  words[..words.find_where(word => word.starts_with("#")) else words.size]
+}
+
+// Whether these words are how README.md says to write this statement.
+pub spec fn spells(words: [List<u8>], statement: Statement) -> Bool {
+  match statement {
+    :clock(name, period) => words.size == 3
+      and words[0] == "clock"
+      and words[1] == name
+      and parsed_int(words[2]) == period
+    :multicycle(route, cycles) => words.size == 4
+      and words[0] == "multicycle"
+      and words[1] == route.start
+      and words[2] == route.end
+      and parsed_int(words[3]) == cycles
+    :check(check) => words.size == 6
+      and words[0] == (if check.kind is :setup { "setup" } else { "hold" })
+      and words[1] == check.clock
+      and words[2] == check.route.start
+      and words[3] == check.route.end
+      and parsed_int(words[4]) == check.arrival
+      and parsed_int(words[5]) == check.required
+  }
+}
+
 // Returns none for a line that's blank or only a comment.
 pub fn parse(line: [u8]) -> Statement? fails Malformed {
+  claim if succeeds { (result is none) == words_of(line).is_empty() }
+  claim if succeeds and result is some(statement) { spells(words_of(line), statement) }
+  claim every statement: Statement {
+    if spells(words_of(line), statement) and not line.trim().has('\r') { succeeds }
+  }
+
   // If lines ended in a bare CR, one comment would hide every check after it.
   if line.trim().has('\r') { fail :carriage_return }
 
@@ -30,8 +64,14 @@ pub fn parse(line: [u8]) -> Statement? fails Malformed {
 }
 
 fn words_before_comment(line: [u8]) -> List<Str> fails Malformed {
+  claim if succeeds { result.map(word => word.bytes) == words_of(line) }
+  claim succeeds == every word in words_of(line) { is_utf8(word) }
+
   var words = List<Str>()
   for word in line.words() {
+    invariant words.map(done => done.bytes) + _rest.remaining() == line.word_list()
+    invariant every done in words { not done.starts_with("#") }
+
     if word.starts_with("#") { break }
     words.push(word.utf8() else fail :not_utf8)
   }
