@@ -34,6 +34,7 @@ pub fn Domain.add(edit self, end: Text, kind: Kind, slack: Int) {
   claim @totals.setup.total
     == old @totals.setup.total + if kind is :setup { min(slack, 0) } else { 0 }
   claim @totals.hold.total == old @totals.hold.total + if kind is :hold { min(slack, 0) } else { 0 }
+  claim @totals.both.total == old @totals.both.total + min(slack, 0)
   claim @totals.both.worst == min(old @totals.both.worst, slack)
 
   @endpoints.get_or_insert(end, Totals()).add(kind, slack)

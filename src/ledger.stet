@@ -10,9 +10,33 @@ import ./totals { Totals, gained }
 pub type Ledger {
   pub readonly constraints: Constraints,
   pub readonly totals: Totals,
-  pub readonly domains: Map<Text, Domain>,  // by clock, for the clocks that have a check
-  applied: Set<Route>,                      // the exceptions that a check has matched
+  pub readonly domains: Map<Text, Domain>,      // by clock, for the clocks that have a check
+  applied: Set<Route>,                          // the exceptions that a check has matched
+  pub readonly checks: ProofOnly<List<Check>>,  // every check that was added
 }
+  // The design, each clock and each endpoint have the totals of their own checks, and no others.
+  claim tallies(@totals, @checks, @constraints)
+  claim every clock: Text {
+    tallies(@clock(clock), @checks.filter(check => check.clock == clock), @constraints)
+  }
+
+  claim every clock: Text, end: Text {
+    tallies(
+      @endpoint(clock, end),
+      @checks.filter(check => check.clock == clock and check.route.end == end),
+      @constraints,
+    )
+  }
+
+  // An exception is applied by the checks on its path, and only a defined clock has checks.
+  claim every route, _ in @constraints.multicycles {
+    @applied.has(route) == @checks.any(check => check.route == route)
+  }
+
+  claim every check in @checks { @constraints.periods.has(check.clock) }
+  claim every clock, _ in @domains { @constraints.periods.has(clock) }
+
+  // The design adds up its clocks.
   claim @totals.setup.total == maps.sum(@domains, domain => domain.totals.setup.total)
   claim @totals.hold.total == maps.sum(@domains, domain => domain.totals.hold.total)
   claim @totals.both.total == maps.sum(@domains, domain => domain.totals.both.total)
@@ -21,15 +45,31 @@ pub type Ledger {
       and @totals.both.worst <= domain.totals.both.worst
   }
 
+// A ledger has no check whose clock is undefined.
+pub spec fn slack_under(constraints: Constraints, check: Check) -> Int {
+  period = constraints.periods.get(check.clock) else return 0
+  check.slack(period, constraints.multicycles.get(check.route))
+}
+
+// Whether these are the totals of just these checks.
+pub spec fn tallies(totals: Totals, checks: [Check], constraints: Constraints) -> Bool {
+  totals.both.slacks == checks.map(check => slack_under(constraints, check))
+    and totals.setup.slacks
+      == checks.filter(check => check.kind is :setup).map(check => slack_under(constraints, check))
+    and totals.hold.slacks
+      == checks.filter(check => check.kind is :hold).map(check => slack_under(constraints, check))
+}
+
 pub type Refusal =
   | unknown_clock
   | too_large  // the check's slack, or the design's total with it, doesn't fit in an Int
 
 pub fn Ledger.new(take constraints: Constraints) -> Ledger {
   claim identical(result.constraints, constraints)
+  claim result.checks.is_empty()
   claim result.domains.is_empty() and result.totals.both.checks == 0
 
-  Ledger { constraints, totals: Totals(), domains: Map(), applied: Set() }
+  Ledger { constraints, totals: Totals(), domains: Map(), applied: Set(), checks: proof_only([]) }
 }
 
 pub fn Ledger.clock(self, name: Text) -> Totals { @domains.get(name)?.totals else Totals() }
@@ -54,7 +94,7 @@ pub fn Ledger.add(edit self, check: Check) -> ignorable Int fails Refusal {
     }
   }
 
-  claim if fails { identical(self, before) }
+  claim if fails { identical(self, before) } else { @checks == before.checks + [check] }
   claim identical(@constraints, before.constraints)
   claim if succeeds { gained(before.totals, @totals, check.kind, result) }
   claim if succeeds {
@@ -93,6 +133,7 @@ pub fn Ledger.add(edit self, check: Check) -> ignorable Int fails Refusal {
   prove domain.totals.both.has_room_for(slack)
   domain.add(check.route.end, check.kind, slack)
   @totals.add(check.kind, slack)
+  @checks = proof_only(@checks + [check])
   slack
 }
 
@@ -100,11 +141,18 @@ pub fn Ledger.add(edit self, check: Check) -> ignorable Int fails Refusal {
 pub fn Ledger.meets_timing(self) -> Bool {
   claim result
     == (@totals.both.slacks.size > 0 and every slack in @totals.both.slacks { slack >= 0 })
+  claim result
+    == (@checks.size > 0 and every check in @checks { slack_under(@constraints, check) >= 0 })
 
   @totals.both.checks > 0 and @totals.both.failing == 0
 }
 
 // The exceptions that no check has matched, which may be misspelled.
 pub fn Ledger.unused_exceptions(self) -> List<Route> {
+  claim every route: Route {
+    result.has(route)
+      == (@constraints.multicycles.has(route) and not @checks.any(check => check.route == route))
+  }
+
   @constraints.multicycles.keys().filter(route => not @applied.has(route))
 }

@@ -72,6 +72,7 @@ pub fn Totals.add(edit self, kind: Kind, slack: Int) {
   // The same in numbers, which the proofs of the sums need.
   claim @setup.total == old @setup.total + if kind is :setup { min(slack, 0) } else { 0 }
   claim @hold.total == old @hold.total + if kind is :hold { min(slack, 0) } else { 0 }
+  claim @both.total == old @both.total + min(slack, 0)
   claim @both.worst == min(old @both.worst, slack)
 
   @both.add(slack)
