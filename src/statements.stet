@@ -16,14 +16,16 @@ pub table Malformed | message: LogLine {
   bad_time          | "a time must be a whole number of picoseconds that fits in 64 bits"
 }
 
+pub type Words = List<List<u8>>
+
 // The words of a line, without its comment.
-pub spec fn words_of(line: [u8]) -> List<List<u8>> {
+pub spec fn words_of(line: [u8]) -> Words {
   words = line.word_list()
   words[..words.find_where(word => word.starts_with("#")) else words.size]
 }
 
 // Whether these words are how README.md says to write this statement.
-pub spec fn spells(words: [List<u8>], statement: Statement) -> Bool {
+pub spec fn spells(words: Words, statement: Statement) -> Bool {
   match statement {
     :clock(name, period) => words.size == 3
       and words[0] == "clock"
