@@ -6,8 +6,61 @@ import ./ledger { Ledger }
 import ./ranking { Violator }
 import ./totals { Tally, Totals }
 
+// Whether these cells read as this tally's numbers.
+spec fn shows(cells: [Text], tally: Tally) -> Bool {
+  cells.size == 4
+    and parsed_int(cells[0]) == tally.worst
+    and parsed_int(cells[1]) == tally.total
+    and parsed_int(cells[2]) == tally.failing
+    and parsed_int(cells[3]) == tally.checks
+}
+
+spec fn shows_violator(row: [Text], violator: Violator) -> Bool {
+  row.size == 7
+    and row[0] == violator.endpoint
+    and row[1] == violator.clock
+    and shows(row[3..], violator.totals.both)
+}
+
+// Whether the rows below the heading are just these endpoints, in this order.
+spec fn lists_violators(rows: [List<Text>], violators: [Violator]) -> Bool {
+  rows.size == 1 + violators.size
+    and every i, violator in violators { shows_violator(rows[1 + i], violator) }
+}
+
+spec fn shows_tally(row: [Text], name: Str, kind: Str, tally: Tally) -> Bool {
+  row.size == 6 and row[0] == name and row[1] == kind and shows(row[2..], tally)
+}
+
+// Whether the three rows from `at` are these totals.
+spec fn shows_totals(rows: [List<Text>], at: Int, name: Str, totals: Totals) -> Bool {
+  0 <= at
+    and at + 3 <= rows.size
+    and shows_tally(rows[at], name, "setup", totals.setup)
+    and shows_tally(rows[at + 1], name, "hold", totals.hold)
+    and shows_tally(rows[at + 2], name, "both", totals.both)
+}
+
+// Whether the rows below the heading are each clock's totals once, and then the design's.
+spec fn lists_clocks(rows: [List<Text>], ledger: Ledger) -> Bool {
+  clocks = ledger.constraints.periods
+  rows.size == 1 + 3 * (clocks.size + 1)
+    and shows_totals(rows, 1 + 3 * clocks.size, "all clocks", ledger.totals)
+    and every clock, _ in clocks {
+      any i in 0..clocks.size { shows_totals(rows, 1 + 3 * i, clock, ledger.clock(clock)) }
+    }
+}
+
 // The verdict comes last, where it's still on the screen after a long list.
 pub fn render(ledger: Ledger) -> Text {
+  spec ranked = ranking.violators(ledger)
+
+  // No section is dropped or cut short.
+  claim result.starts_with(endpoint_table(ranked))
+  claim result.contains(clock_table(ledger))
+  claim result.contains(warnings(ledger))
+  claim result.ends_with(verdict(ledger, ranked.size))
+
   violators = ranking.violators(ledger)
   [
     endpoint_table(violators),
@@ -20,6 +73,8 @@ pub fn render(ledger: Ledger) -> Text {
 }
 
 fn cells(tally: Tally) -> List<Text> {
+  claim shows(result, tally)
+
   ["{tally.worst}", "{tally.total}", "{tally.failing}", "{tally.checks}"]
 }
 
@@ -30,6 +85,10 @@ fn tally_table(labels: List<Text>, rows: List<List<Text>>) -> Text {
 }
 
 fn endpoint_table(violators: [Violator]) -> Text {
+  claim violators.is_empty() or any unicode.format_table(rows, _) returned table {
+    result == table and lists_violators(rows, violators)
+  }
+
   if violators.is_empty() { return "" }
 
   rows = violators.map(
@@ -50,8 +109,18 @@ fn failing_kinds(totals: Totals) -> Text {
 
 // A clock with no checks is listed too, so that a reviewer can see the gap.
 fn clock_table(ledger: Ledger) -> Text {
+  claim any unicode.format_table(rows, _) returned table {
+    result == table and lists_clocks(rows, ledger)
+  }
+
+  clocks = ledger.constraints.periods.keys().sorted()
   var rows = List<List<Text>>()
-  for clock in ledger.constraints.periods.keys().sorted() {
+  for at, clock in clocks {
+    invariant rows.size == 3 * at
+    invariant every i in 0..at {
+      shows_totals(rows, 3 * i, clocks[i], ledger.clock(clocks[i]))
+    }
+
     rows.append(totals_rows(clock, ledger.clock(clock)))
   }
 
@@ -61,6 +130,8 @@ fn clock_table(ledger: Ledger) -> Text {
 }
 
 fn totals_rows(name: Text, totals: Totals) -> List<List<Text>> {
+  claim result.size == 3 and shows_totals(result, 0, name, totals)
+
   [
     [name, "setup"] + cells(totals.setup),
     [name, "hold"] + cells(totals.hold),
@@ -77,6 +148,8 @@ fn warnings(ledger: Ledger) -> Text {
 }
 
 fn verdict(ledger: Ledger, failing_endpoints: Int) -> Text {
+  claim result.starts_with(if ledger.meets_timing() { "PASS" } else { "FAIL" })
+
   all = ledger.totals.both
   checks = counted(all.checks, "check")
   if ledger.meets_timing() { return "PASS: 0 of {checks} failed\n" }
