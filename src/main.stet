@@ -26,11 +26,44 @@ data Options { files: List<cli.File> }
 Options is cli.Cli { files as "FILE" }
 
 fn read_sources(files: [cli.File]) -> List<Source> {
+  claim if succeeds and files.is_empty() {
+    any io.read_stdin(_) returned contents { result.size == 1 and result[0].contents == contents }
+  }
+
+  // Each file is read whole.
+  claim if succeeds and not files.is_empty() {
+    result.size == files.size and every i, file in files {
+      any io.Reader.read_all(input, _) returned contents {
+        input.name == file.path().display()
+          and input.position() == 0
+          and result[i].contents == contents
+      }
+    }
+  }
+
   if files.is_empty() { return [Source { name: "stdin", contents: io.read_stdin() }] }
   files.map(file => Source { name: "{file}", contents: io.reader(file.path()).read_all() })
 }
 
 fn main() -> u8 {
+  // A verdict is that of all the files that were named, and its whole report has been printed.
+  claim cli.read failed _ or result == 2 or any cli.read<Options>(_, _, _, _, _) returned options {
+    any read_sources(files) returned sources {
+      files == options.files and any loading.load(loaded) returned ledger {
+        loaded == sources
+          and io.printed() == report.render(ledger)
+          and result == if ledger.meets_timing() { 0 } else { 1 }
+      }
+    }
+  }
+
+  // Only an error leaves it without one.
+  claim result != 2
+    or cli.read failed _
+    or read_sources failed _
+    or loading.load failed _
+    or io.write_stdout failed _
+
   options = cli.read<Options>("slack") catch e { return cli.report(e) }
   sources = read_sources(options.files) catch e { return io.report(no_verdict, "slack: {e}") }
   ledger = loading.load(sources) catch e { return io.report(no_verdict, "slack: {e}") }
