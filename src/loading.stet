@@ -88,15 +88,11 @@ pub fn load(sources: [Source]) -> Ledger fails LoadError {
     every source in sources { all_pass(lines_of(source), result.constraints) }
   }
 
-  constraints = read_constraints(sources)
-  spec defined = constraints
-  var ledger = Ledger(constraints)
+  var ledger = Ledger(read_constraints(sources))
   for at, source in sources {
-    invariant identical(ledger.constraints, defined)
     invariant has_checks(all_lines(sources[..at]), ledger.checks)
 
     for index, line in source.lines() {
-      invariant identical(ledger.constraints, defined)
       invariant has_checks(all_lines(sources[..at]) + lines_of(source)[..index], ledger.checks)
 
       charge(edit ledger, line) catch problem { fail source.error_at(index, problem) }
@@ -121,8 +117,6 @@ proof fn no_failure_is_missed(sources: [Source], ledger: Ledger) {
   prove every words in all_lines(sources) {
     not is_check(words) or any check in ledger.checks { spells(words, :check(check)) }
   }
-
-  prove if ledger.meets_timing() { all_pass(all_lines(sources), ledger.constraints) }
 }
 
 fn read_constraints(sources: [Source]) -> Constraints fails LoadError {

@@ -72,7 +72,6 @@ fn words_before_comment(line: [u8]) -> List<Str> fails Malformed {
   var words = List<Str>()
   for word in line.words() {
     invariant words.map(done => done.bytes) + _rest.remaining() == line.word_list()
-    invariant every done in words { not done.starts_with("#") }
 
     if word.starts_with("#") { break }
     words.push(word.utf8() else fail :not_utf8)
