@@ -61,6 +61,7 @@ pub spec fn has_constraints(lines: [Words], constraints: Constraints) -> Bool {
     }
 }
 
+// Whether each line is empty or a statement, so that none was passed over.
 pub spec fn are_understood(lines: [Words]) -> Bool {
   every words in lines {
     words.is_empty() or any statement: Statement { spells(words, statement) }
@@ -150,6 +151,7 @@ fn Source.error_at(self, index: Size, problem: Problem) -> LoadError {
   LoadError { source: @name, line: index + 1, problem }
 }
 
+// Keeps the line's clock or exception, if it has one.
 fn define(edit constraints: Constraints, line: [u8]) fails Problem {
   claim if succeeds { are_understood([words_of(line)]) }
   claim if succeeds {
@@ -177,6 +179,7 @@ fn define(edit constraints: Constraints, line: [u8]) fails Problem {
   }
 }
 
+// Counts the line's check, if it has one.
 fn charge(edit ledger: Ledger, line: [u8]) fails Problem {
   spec before = (old ledger).checks
 

@@ -28,6 +28,8 @@ fn violators_of(clock: Text, domain: Domain) -> List<Violator> {
 
   var rows = List<Violator>()
   for endpoint, totals in domain.endpoints {
+    // No endpoint is listed twice, since those that are listed don't come again.
+    invariant rows.all_distinct(row => row.endpoint)
     invariant every row in rows { not _rest.has(row.endpoint) }
     invariant rows.sum(row => row.totals.both.total)
       == domain.totals.both.total - _rest.entry_list().sum(entry => entry.value.both.total)
