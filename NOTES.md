@@ -3,13 +3,14 @@
 ## Open questions
 1. **Is a multicycle count meant to differ from SDC's?** SPEC.md says that N moves the setup edge N periods later and the hold edge N − 1. The program does just that to the required times that it's given, so even N = 1 relaxes setup by a period. SDC's `set_multicycle_path N -setup` moves both edges N − 1 periods from where a single-cycle run has them. So a count that's copied from SDC gives setup one period more here than there, which could pass a path that really fails. The two agree only if the setup required times of those paths leave out the first period.
 2. **Should a total count every failing check?** SPEC.md says so, and the program does. Most timing tools count only each endpoint's worst path, so their TNS can be nearer to zero than this one.
+3. **Should the input say how many checks it has?** SPEC.md gives no format, and ours has no count or end marker. So a file that's empty, or was cut short by a timing run that died, can load with the rest and pass on the checks that are left.
 
 ## Rules that must always hold
 1. A multicycle exception of N moves the setup edge N periods later and the hold edge N − 1, never the same amount. It moves no other path.
 2. An endpoint's total is the sum of its failing checks. A passing check never adds to a total.
 3. A clock's total is the sum of its endpoints' totals, and the design's is the sum of its clocks'.
 4. An endpoint's worst slack is never greater than the slack of any one of its checks.
-5. Every failing endpoint is listed, and the one that misses by most comes first.
+5. Every failing endpoint is listed once, and the one that misses by most comes first.
 6. A design never passes while a check fails, or because a check was skipped.
 
 ## Other rules

@@ -60,13 +60,35 @@ From a file in src/:
 `ranking.violators` lists a ledger's failing endpoints, `loading.load` builds a ledger from text, and `report.render` writes the report.
 
 ## What's proved
-For every ledger and every check that's added to it:
+For every input, from the files to the exit code:
+
+**Reading**
+- Every file that's named is read whole, or standard input if none is.
+- If they load, the ledger has each check line once, with the names and times that were written, and no other check. It has just the clocks and exceptions that were written. Only blank lines and comments are passed over.
+
+**The ledger**
 - An exception of N moves the setup edge N periods and the hold edge N − 1, never the same amount, and moves only the path that it names. It never hides a hold violation.
 - A check is counted once, with its exact slack, for its endpoint, its clock and the design, and for nothing else. It's refused only if its clock is unknown or a number won't fit in 64 bits, and then nothing changes.
 - A total is the sum of the failing checks alone. A clock's total is the sum of its endpoints', and the design's is the sum of its clocks'.
 - A worst slack is never greater than any of its checks' slacks. It's one of them, or 0 if none fails.
-- The ranking has every failing endpoint and no other, with the worst slack first.
-- Timing is met exactly when there's a check and none fails.
+- The ranking has every failing endpoint once and no other, with the worst slack first. Its totals add up to the design's.
+- An exception is found to be unused exactly when no check is on its path.
+- Timing is met exactly when there's a check and none fails. So it's never met while a check on any line of any file fails.
+
+**The report**
+- The endpoint table has a row for each ranked endpoint, in that order. The clock table has the setup, hold and combined rows of every clock, and then the design's. Each row has the ledger's names and numbers, and there are no other rows. This proof stops at the cells: the library function that lines them up is only tested.
+- The report has both tables whole, and ends with a verdict that says PASS exactly when timing is met.
+- Once its command line is accepted, the command exits with 0 only if timing is met, and with 1 only if it isn't, and in both cases it has printed the whole report. It exits with 2 only if reading, loading or printing failed.
 
 ## What's only tested
-Reading the input and passing each line to the ledger, the order of ties, that no endpoint is listed twice, the warnings about unused exceptions, the report's text and the exit codes. Whole reports are compared with a simple model on generated runs, and the built command is run on a million checks.
+- That valid input always loads, that a bare CR is refused as a line ending, and the text and line number of an error.
+- The order of ties and of clocks, the headings, the Fails column, and the tables' layout.
+- The numbers in the verdict's line, and that each unused exception gets its warning.
+- The exit code for a wrong option.
+
+Whole reports are compared with a simple model on generated runs. The built command is run on a million checks with 200 clocks, and every row that it prints is compared with awk's.
+
+## What's checked at run time
+Only that a count of checks doesn't overflow. The proofs don't cover running out of memory.
+
+The format has no end marker, so a file that was cut short before the command read it can look complete, and pass. Compare the verdict's count of checks with the timing run's.
