@@ -89,6 +89,6 @@ For every input, from the files to the exit code:
 Whole reports are compared with a simple model on generated runs. The built command is run on a million checks with 200 clocks, and every row that it prints is compared with awk's.
 
 ## What's checked at run time
-Only that a count of checks doesn't overflow. The proofs don't cover running out of memory.
+In the command, only that a count of checks doesn't overflow. The proofs don't cover running out of memory.
 
 The format has no end marker, so a file that was cut short before the command read it can look complete, and pass. Compare the verdict's count of checks with the timing run's.

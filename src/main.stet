@@ -7,6 +7,7 @@ must only panic explicitly
 
 import cli
 import io
+import system
 import ./loading { Source }
 import ./report
 
@@ -36,6 +37,7 @@ fn read_sources(files: [cli.File]) -> List<Source> {
       any io.Reader.read_all(input, _) returned contents {
         input.name == file.path().display()
           and input.position() == 0
+          and input.end == system.no_limit
           and result[i].contents == contents
       }
     }
