@@ -1,4 +1,5 @@
-import server/scenarios { CommandResult, run_command }
+import sim
+import server/scenarios { CommandResult, run_command, write_file }
 
 fn with_tool(scene: fn()) {
   files: [(Str, [u8])] = [
@@ -43,5 +44,36 @@ test "an error gives no report" with scenarios {
     expect run_command("clocks missing")
       == CommandResult { exit_code: 2, stderr: "slack: \"missing\": no such file or folder\n" }
     expect run_command("--nope").exit_code == 2
+  })
+}
+
+const last_operation = 40
+
+// Runs the command on a file that's given new contents just before one of its file operations.
+fn run_while_written(before: Str, after: Str, operation: Int) -> CommandResult {
+  write_file("run", before)
+  (result, written) = sim.pause_at_file_operation(
+    operation,
+    1m,
+    () => run_command("clocks run"),
+    _ => write_file("run", after),
+  )
+
+  if operation == last_operation { expect written is none }  // So no operation was left out.
+  result
+}
+
+const refused_as_changed = CommandResult {
+  exit_code: 2,
+  stderr: "slack: \"run\": it has changed since it was read\n",
+}
+
+test "a failing run that's overwritten by another while it's read doesn't pass" with scenarios {
+  // The start of the first and the end of the second would pass.
+  passing = "setup core a b 100 950\n".repeat(4000)
+  failing = "setup core a b 999 950\n"
+  with_tool(() => {
+    result = run_while_written(passing + failing, failing + passing, each(1..=last_operation))
+    expect result == run_command("clocks run") or result == refused_as_changed
   })
 }
