@@ -77,3 +77,34 @@ test "a failing run that's overwritten by another while it's read doesn't pass" 
     expect result == run_command("clocks run") or result == refused_as_changed
   })
 }
+
+type Arrival = Int where 0 <= it <= 1999
+type Arrivals = List<Arrival> where it.size <= 6
+
+// The lines are long, so that even a few checks take several reads.
+fn run_of(arrivals: Arrivals) -> Text {
+  arrivals
+    .map(arrival => "setup core a b {arrival.zero_pad(4)} 950 #{"x".repeat(20_000)}\n")
+    .join("")
+}
+
+test "a report is that of a file as it was before a write or after it, and never of a mix" (
+  before: Arrivals,
+  after: Arrivals,
+) with scenarios {
+  with_tool(() => {
+    whole_reports = [before, after].map(arrivals => {
+      write_file("run", run_of(arrivals))
+      run_command("clocks run")
+    })
+
+    for operation in 1..=last_operation {
+      result = run_while_written(run_of(before), run_of(after), operation)
+      expect whole_reports.has(result) or result == refused_as_changed
+
+      // A write that comes before the first read, or after the last, is no reason to refuse.
+      if operation == 1 { expect result == whole_reports[1] }
+      if operation == last_operation { expect result == whole_reports[0] }
+    }
+  })
+}
