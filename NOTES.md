@@ -24,3 +24,4 @@
 - Clocks are listed by name, including those with no checks.
 - Periods and cycle counts are at least 1. Times may be negative. A number, slack or total that doesn't fit in a signed 64-bit integer is an error.
 - Lines end in LF or CR LF, and a file may begin with a byte-order mark.
+- A file that changes while it's being read is an error, and so is one that standard input is redirected from. A change is noticed by the file's size and modification time, so a pipe has no such check.

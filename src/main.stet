@@ -7,7 +7,6 @@ must only panic explicitly
 
 import cli
 import io
-import system
 import ./loading { Source }
 import ./report
 
@@ -26,25 +25,45 @@ data Options { files: List<cli.File> }
 
 Options is cli.Cli { files as "FILE" }
 
+// The start of one run and the end of the next could pass, though both fail. Reading the file again
+// would be no safer, since its writer may not have finished.
+fn read_unchanged(file: io.File) -> List<u8> {
+  claim if succeeds {
+    any io.File.read_all(input, _) returned contents {
+      input.name == file.name and result == contents
+    }
+  }
+
+  if file.stat().kind is not :file { return file.read_all() }
+  file.fail_if_changed(() => file.read_all())
+}
+
+fn read_stdin() -> List<u8> {
+  if io.open_stdin() is some(file) { read_unchanged(file) } else { io.read_stdin() }
+}
+
 fn read_sources(files: [cli.File]) -> List<Source> {
   claim if succeeds and files.is_empty() {
-    any io.read_stdin(_) returned contents { result.size == 1 and result[0].contents == contents }
+    result.size == 1
+      and ((any io.read_stdin(_) returned contents { result[0].contents == contents })
+        or any io.open_stdin() returned some(redirected) {
+          any read_unchanged(input) returned contents {
+            input.name == redirected.name and result[0].contents == contents
+          }
+        })
   }
 
   // Each file is read whole.
   claim if succeeds and not files.is_empty() {
     result.size == files.size and every i, file in files {
-      any io.Reader.read_all(input, _) returned contents {
-        input.name == file.path().display()
-          and input.position() == 0
-          and input.end == system.no_limit
-          and result[i].contents == contents
+      any read_unchanged(input) returned contents {
+        input.name == file.path().display() and result[i].contents == contents
       }
     }
   }
 
-  if files.is_empty() { return [Source { name: "stdin", contents: io.read_stdin() }] }
-  files.map(file => Source { name: "{file}", contents: io.reader(file.path()).read_all() })
+  if files.is_empty() { return [Source { name: "stdin", contents: read_stdin() }] }
+  files.map(file => Source { name: "{file}", contents: read_unchanged(io.open(file.path())) })
 }
 
 fn main() -> u8 {

@@ -18,6 +18,15 @@ expect_exit 1 "$PROGRAM" run
 grep -qx 'FAIL: 1 of 1 check failed at 1 endpoint, WNS -550 ps, TNS -550 ps' out
 expect_exit 0 sh -c 'cat run exceptions | "$PROGRAM"'
 grep -qx 'PASS: 0 of 1 check failed' out
+expect_exit 1 "$PROGRAM" < run
+grep -qx 'FAIL: 1 of 1 check failed at 1 endpoint, WNS -550 ps, TNS -550 ps' out
+
+# A pipe is written while it's read, and that's no reason to refuse it.
+mkfifo pipe
+{ cat run; sleep 0.1; cat exceptions; } > pipe &
+expect_exit 0 "$PROGRAM" pipe
+grep -qx 'PASS: 0 of 1 check failed' out
+
 expect_exit 2 "$PROGRAM" run missing
 expect_exit 2 "$PROGRAM" .
 
