@@ -60,20 +60,20 @@ From a file in src/:
 `ranking.violators` lists a ledger's failing endpoints, `loading.load` builds a ledger from text, and `report.render` writes the report.
 
 ## What's proved
-For every input, from the files to the exit code:
+For every input, from the files to the exit code. An endpoint that two clocks capture counts as two here and in the report, each with just that clock's checks.
 
 **Reading**
 - Every file that's named is read whole, or standard input if none is.
 - If they load, the ledger has each check line once, with the names and times that were written, and no other check. It has just the clocks and exceptions that were written. Only blank lines and comments are passed over.
 
 **The ledger**
-- An exception of N moves the setup edge N periods and the hold edge N − 1, never the same amount, and moves only the path that it names. It never hides a hold violation.
+- An exception of N moves the setup edge N periods and the hold edge N − 1, never the same amount, and moves only the path that it names. Adding one never hides a hold violation.
 - A check is counted once, with its exact slack, for its endpoint, its clock and the design, and for nothing else. It's refused only if its clock is unknown or a number won't fit in 64 bits, and then nothing changes.
 - A total is the sum of the failing checks alone. A clock's total is the sum of its endpoints', and the design's is the sum of its clocks'.
 - A worst slack is never greater than any of its checks' slacks. It's one of them, or 0 if none fails.
 - The ranking has every failing endpoint once and no other, with the worst slack first. Its totals add up to the design's.
 - An exception is found to be unused exactly when no check is on its path.
-- Timing is met exactly when there's a check and none fails. So it's never met while a check on any line of any file fails.
+- Timing is met exactly when the ledger has a check and none of them fails. So it's never met while a check on any line that was read fails.
 
 **The report**
 - The endpoint table has a row for each ranked endpoint, in that order. The clock table has the setup, hold and combined rows of every clock, and then the design's. Each row has the ledger's names and numbers, and there are no other rows. This proof stops at the cells: the library function that lines them up is only tested.
@@ -81,6 +81,7 @@ For every input, from the files to the exit code:
 - Once its command line is accepted, the command exits with 0 only if timing is met, and with 1 only if it isn't, and in both cases it has printed the whole report. It exits with 2 only if reading, loading or printing failed.
 
 ## What's only tested
+- That a file which changes while it's being read is refused.
 - That valid input always loads, that a bare CR is refused as a line ending, and the text and line number of an error.
 - The order of ties and of clocks, the headings, the Fails column, and the tables' layout.
 - The numbers in the verdict's line, and that each unused exception gets its warning.
@@ -91,4 +92,7 @@ Whole reports are compared with a simple model on generated runs. The built comm
 ## What's checked at run time
 In the command, only that a count of checks doesn't overflow. The proofs don't cover running out of memory.
 
-The format has no end marker, so a file that was cut short before the command read it can look complete, and pass. Compare the verdict's count of checks with the timing run's.
+## What a PASS doesn't tell you
+- **That the input was complete.** The format has no end marker, so a file that was cut short can pass. Compare the verdict's count of checks with the timing run's, and see that the run finished: a cut inside the last number changes a slack and leaves the count right.
+- **That every exception was applied.** One that's misspelled, or has a wildcard, leaves its hold check where it was, which can pass a path that would fail. The report warns of it, but the exit code is still 0.
+- **That the library took every check.** A ledger doesn't remember one that `add` refused, so a caller that carries on can still meet timing. The command stops there with an error.
