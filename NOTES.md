@@ -3,7 +3,11 @@
 ## Open questions
 1. **Is a multicycle count meant to differ from SDC's?** SPEC.md says that N moves the setup edge N periods later and the hold edge N − 1. The program does just that to the required times that it's given, so even N = 1 relaxes setup by a period. SDC's `set_multicycle_path N -setup` moves both edges N − 1 periods from where a single-cycle run has them. So a count that's copied from SDC gives setup one period more here than there, which could pass a path that really fails. The two agree only if the setup required times of those paths leave out the first period.
 2. **Should a total count every failing check?** SPEC.md says so, and the program does. Most timing tools count only each endpoint's worst path, so their TNS can be nearer to zero than this one.
-3. **Should the input say how many checks it has?** SPEC.md gives no format, and ours has no count or end marker. So a file that's empty, or was cut short by a timing run that died, can load with the rest and pass on the checks that are left.
+3. **Should the input say how many checks it has?** SPEC.md gives no format, and ours has no count or end marker. So a file that's empty, or was cut short by a timing run that died, can load with the rest and pass on the checks that are left. A cut can also change the last check: `hold c a z 20 30` fails, and `hold c a z 20 3` passes with the same count. Requiring a final newline would catch that much, and an end marker all of it, but either would refuse files that load today.
+4. **Should an exception that matches no check fail the run?** Today it's a warning. With a 1000 ps clock, `hold c a z 100 30` misses by 930 ps under `multicycle a z 2`. Misspell that as `multicycle a zz 2`, and the run passes with exit code 0. Failing it would also fail a block that's checked against the whole chip's exceptions.
+5. **Should a file that's named twice be refused?** Today it's counted twice with no warning, even through a link, so `slack example.txt example.txt` doubles TNS. PASS or FAIL stays the same.
+6. **Is an endpoint that two clocks capture one endpoint or two?** Today it's two, so that each clock's total is the sum of its endpoints'. It gets two rows, neither with its whole total, and the verdict says "at 2 endpoints".
+7. **Should other projects be able to add the library?** Today only code in this project can import it, and `stet add` refuses the folder. Making it a package would move the command out of src/main.stet.
 
 ## Rules that must always hold
 1. A multicycle exception of N moves the setup edge N periods later and the hold edge N − 1, never the same amount. It moves no other path.
