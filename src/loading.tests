@@ -1,3 +1,5 @@
+import ./report
+
 fn source(name: Str, text: Str) -> Source { Source { name, contents: copy text.bytes } }
 
 fn error_of(text: Str) -> Text {
@@ -28,4 +30,54 @@ test "an error names its source and line" {
   expect error_of("hold core a b 1 1\nhold io a b 1 1") == "bad:2: this check's clock isn't defined"
   expect error_of("setup core a b 0 9223372036854775807")
     == "bad:1: this check's slack, or the total with it, doesn't fit in 64 bits"
+}
+
+type Required = Int where 0 <= it <= 120
+type Line = check(Required) | comment | blank
+type Lines = List<Line> where it.size <= 4
+type Files = List<Lines> where it.size <= 3
+
+fn text_of(lines: [Line], ending: Str) -> Text {
+  lines
+    .map(line => match line {
+      :check(required) => "hold core a b 20 {required}{ending}"
+      :comment => "# hold core a b 0 1{ending}"
+      :blank => "{ending}"
+    })
+    .join("")
+}
+
+// None if the sources are refused.
+fn report_on(sources: [Source]) -> Text? {
+  ledger = load(sources) catch _ { return none }
+  report.render(ledger)
+}
+
+test "a run that states its count has its whole report or none, wherever a file is cut" (
+  files: Files,
+  has_cr: Bool,
+) {
+  ending = if has_cr { "\r\n" } else { "\n" }
+  rules = source("rules", "clock core 10\nhold core a b 20 20\n")
+  run = [rules] + files.map(lines => source("checks", text_of(lines, ending)))
+  checks = 1 + files.sum(lines => lines.count(line => line is :check(_)))
+  count = source("count", "checks {checks}{ending}")
+  whole = report.render(load(run))
+  expect report_on(run + [count]) == whole
+
+  for at, lines in files {
+    // Only a cut that's between lines, and after the file's last check, loses nothing.
+    harmless = List
+      .filled_by(lines.size + 1, kept => kept)
+      .filter(kept => not lines[kept..].any(line => line is :check(_)))
+      .map(kept => text_of(lines[..kept], ending).size)
+
+    for size in 0..run[1 + at].contents.size {
+      var cut = copy run
+      cut[1 + at].contents.truncate(size)
+      expected: Text? = if harmless.has(size) { whole } else { none }
+      expect report_on([count] + cut) == expected
+      expect report_on(cut + [count]) == expected
+    }
+  }
 }
