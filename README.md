@@ -24,6 +24,7 @@ It exits with 0 if timing is met, and with 1 if a check fails or there are none.
 
 Each line of input is one of these, in any order and any file. Times are whole picoseconds, and a word that starts with `#` begins a comment.
 
+    checks N
     clock NAME PERIOD
     multicycle START END CYCLES
     setup CLOCK START END ARRIVAL REQUIRED
@@ -37,6 +38,11 @@ Give the required times as they are before any exception. Then, with periods of 
 | hold | arrival − required | arrival − (required + (N − 1) periods) |
 
 **This N isn't SDC's.** `set_multicycle_path N` gives setup one period less than this does. See the open questions in NOTES.md.
+
+### Refusing a run that was cut short
+The `checks N` line is optional. It says that all the files together have exactly N setup and hold lines, and N is at least 1. It may be repeated with the same number, and it changes nothing in a report. With it, any other number of checks is an error. So is a file, or standard input, that isn't empty and doesn't end in LF or CR LF, even if it holds no checks.
+
+Put the line where a cut can't remove it: in a file that the timing run doesn't write, such as the one with your clocks. If the timing run has to write it, make it the first line of every file, and never only the last. Take N from the timing tool's own count, since counting the lines of a cut file would agree with the cut.
 
 ## The library
 From a file in src/:
@@ -57,7 +63,7 @@ From a file in src/:
       Console.print("{ledger.clock("core").setup.total}")             // -50
     }
 
-`ranking.violators` lists a ledger's failing endpoints, `loading.load` builds a ledger from text, and `report.render` writes the report.
+`ranking.violators` lists a ledger's failing endpoints, `loading.load` builds a ledger from text by the same rules as the command, and `report.render` writes the report.
 
 ## What's proved
 For every input, from the files to the exit code. An endpoint that two clocks capture counts as two here and in the report, each with just that clock's checks.
@@ -65,6 +71,7 @@ For every input, from the files to the exit code. An endpoint that two clocks ca
 **Reading**
 - Every file that's named is read whole, or standard input if none is.
 - If they load, the ledger has each check line once, with the names and times that were written, and no other check. It has just the clocks and exceptions that were written. Only blank lines and comments are passed over.
+- A run with a `checks` line loads only if it has exactly that many checks, and each of its files is empty or ends in LF.
 
 **The ledger**
 - An exception of N moves the setup edge N periods and the hold edge N − 1, never the same amount, and moves only the path that it names. Adding one never hides a hold violation.
@@ -93,6 +100,9 @@ Whole reports are compared with a simple model on generated runs. The built comm
 In the command, only that a count of checks doesn't overflow. The proofs don't cover running out of memory.
 
 ## What a PASS doesn't tell you
-- **That the input was complete.** The format has no end marker, so a file that was cut short can pass. Compare the verdict's count of checks with the timing run's, and see that the run finished: a cut inside the last number changes a slack and leaves the count right.
+- **That the input was complete.** With no `checks` line, a file that's empty or cut short can pass, and so can a run whose only `checks` lines were lost in the cut. The line itself can't catch:
+  - a file of exceptions that's cut between lines, empty or left out. A lost exception can hide a hold violation, and leaves no warning.
+  - lost checks that are made up for by as many others, such as those of a copy or of an older run.
+  - a cut line that something else has finished, as `cat`, `grep` or `sort` may. So name the files, and don't pipe them in.
 - **That every exception was applied.** One that's misspelled, or has a wildcard, leaves its hold check where it was, which can pass a path that would fail. The report warns of it, but the exit code is still 0.
 - **That the library took every check.** A ledger doesn't remember one that `add` refused, so a caller that carries on can still meet timing. The command stops there with an error.

@@ -3,14 +3,23 @@
 import system
 import ./constraints { Conflict, Constraints }
 import ./ledger { Ledger, Refusal, slack_under }
-import ./statements { Malformed, Statement, Words, spells, words_of }
+import ./statements { CheckCount, Malformed, Statement, Words, spells, words_of }
 import ./timing { Check, Cycles, Period, Route }
 
 const byte_order_mark: [u8] = [0xef, 0xbb, 0xbf]
 
 pub data Source { name: Text, contents: List<u8> }
 
-pub type Problem = malformed(Malformed) | conflict(Conflict) | refused(Refusal)
+// A `checks` line, and where it is.
+data StatedCount { checks: CheckCount, source: Text, line: Int }
+
+pub type Problem =
+  | malformed(Malformed)
+  | conflict(Conflict)
+  | refused(Refusal)
+  | unfinished_line
+  | wrong_count(stated: CheckCount, found: Size)
+
 pub data LoadError { source: Text, line: Int, problem: Problem }
 
 table Problem.message(self) -> LogLine {
@@ -19,6 +28,8 @@ table Problem.message(self) -> LogLine {
   :conflict(:cycles(earlier)) => "this path already has a cycle count of {earlier}"
   :refused(:unknown_clock)    => "this check's clock isn't defined"
   :refused(:too_large)        => "this check's slack, or the total with it, doesn't fit in 64 bits"
+  :unfinished_line            => "this line may have been cut short, as it doesn't end in LF or CR LF"
+  :wrong_count(stated, found) => "this line's count of checks is {stated}, but the run has {found}"
 }
 
 pub LoadError is Shown {
@@ -37,9 +48,9 @@ pub spec fn all_lines(sources: [Source]) -> List<Words> {
   sources.flat_map(source => lines_of(source))
 }
 
-// Any line that has words and isn't a definition, so that no line falls between the two.
+// Any line that has words and isn't a count or a definition, so that no line falls between them.
 pub spec fn is_check(words: Words) -> Bool {
-  words.size > 0 and words[0] != "clock" and words[0] != "multicycle"
+  words.size > 0 and words[0] != "checks" and words[0] != "clock" and words[0] != "multicycle"
 }
 
 // Whether these lines have just these checks, in this order.
@@ -59,6 +70,23 @@ pub spec fn has_constraints(lines: [Words], constraints: Constraints) -> Bool {
       (constraints.multicycles.get(route) == cycles)
         == any words in lines { spells(words, :multicycle(route, cycles)) }
     }
+}
+
+// Whether one of these lines says that the run has this many checks.
+pub spec fn states_count(lines: [Words], count: CheckCount) -> Bool {
+  any words in lines { spells(words, :count(count)) }
+}
+
+// Whether these are just the counts that these lines state.
+spec fn has_counts(lines: [Words], counts: [StatedCount]) -> Bool {
+  every count: CheckCount {
+    states_count(lines, count) == any stated in counts { stated.checks == count }
+  }
+}
+
+// Whether this source doesn't stop in the middle of a line.
+pub spec fn is_finished(source: Source) -> Bool {
+  source.contents.is_empty() or source.contents.last() == '\n'
 }
 
 // Whether each line is empty or a statement, so that none was passed over.
@@ -84,12 +112,24 @@ pub fn load(sources: [Source]) -> Ledger fails LoadError {
   claim if succeeds { has_checks(all_lines(sources), result.checks) }
   claim if succeeds { are_understood(all_lines(sources)) }
 
+  // A run that states its count has exactly that many checks, and no source stops inside a line.
+  claim every count: CheckCount {
+    if succeeds and states_count(all_lines(sources), count) {
+      result.checks.size == count and every source in sources { is_finished(source) }
+    }
+  }
+
   // A design never passes while a check on any line of any source fails.
   claim if succeeds and result.meets_timing() {
     every source in sources { all_pass(lines_of(source), result.constraints) }
   }
 
-  var ledger = Ledger(read_constraints(sources))
+  (constraints, counts) = read_definitions(sources)
+
+  // This comes before the checks, since a cut is the likely cause of any other error in them.
+  if not counts.is_empty() { require_finished_lines(sources) }
+
+  var ledger = Ledger(constraints)
   for at, source in sources {
     invariant has_checks(all_lines(sources[..at]), ledger.checks)
 
@@ -97,6 +137,14 @@ pub fn load(sources: [Source]) -> Ledger fails LoadError {
       invariant has_checks(all_lines(sources[..at]) + lines_of(source)[..index], ledger.checks)
 
       charge(edit ledger, line) catch problem { fail source.error_at(index, problem) }
+    }
+  }
+
+  require_count(counts, ledger.totals.both.checks)
+  prove ledger.totals.both.checks == ledger.checks.size
+  prove every count: CheckCount {
+    if states_count(all_lines(sources), count) {
+      not counts.is_empty() and count == ledger.checks.size
     }
   }
 
@@ -120,24 +168,51 @@ proof fn no_failure_is_missed(sources: [Source], ledger: Ledger) {
   }
 }
 
-fn read_constraints(sources: [Source]) -> Constraints fails LoadError {
-  claim if succeeds { has_constraints(all_lines(sources), result) }
+// A cut inside a check's last number can turn a failure into a pass, and leave the count right.
+fn require_finished_lines(sources: [Source]) fails LoadError {
+  claim succeeds == every source in sources { is_finished(source) }
+
+  for source in sources {
+    if source.contents.last() is some(byte) and byte != '\n' {
+      fail LoadError { source: source.name, line: source.lines().size, problem: :unfinished_line }
+    }
+  }
+}
+
+// Two counts that differ can't both be right, so this refuses those too.
+fn require_count(counts: [StatedCount], found: Size) fails LoadError {
+  claim succeeds == every stated in counts { stated.checks == found }
+
+  if counts.first_where(stated => stated.checks != found) is some(wrong) {
+    problem = Problem.wrong_count(wrong.checks, found)
+    fail LoadError { source: wrong.source, line: wrong.line, problem }
+  }
+}
+
+fn read_definitions(sources: [Source]) -> (Constraints, List<StatedCount>) fails LoadError {
+  claim if succeeds { has_constraints(all_lines(sources), result.0) }
+  claim if succeeds { has_counts(all_lines(sources), result.1) }
   claim if succeeds { are_understood(all_lines(sources)) }
 
-  var constraints = Constraints()
+  var constraints = Constraints(), counts = List<StatedCount>()
   for at, source in sources {
     invariant has_constraints(all_lines(sources[..at]), constraints)
+    invariant has_counts(all_lines(sources[..at]), counts)
     invariant are_understood(all_lines(sources[..at]))
 
     for index, line in source.lines() {
       invariant has_constraints(all_lines(sources[..at]) + lines_of(source)[..index], constraints)
+      invariant has_counts(all_lines(sources[..at]) + lines_of(source)[..index], counts)
       invariant are_understood(lines_of(source)[..index])
 
-      define(edit constraints, line) catch problem { fail source.error_at(index, problem) }
+      count = define(edit constraints, line) catch problem { fail source.error_at(index, problem) }
+      if count is some(checks) {
+        counts.push(StatedCount { checks, source: source.name, line: index + 1 })
+      }
     }
   }
 
-  constraints
+  (constraints, counts)
 }
 
 fn Source.lines(self) -> List<[u8]> {
@@ -151,9 +226,13 @@ fn Source.error_at(self, index: Size, problem: Problem) -> LoadError {
   LoadError { source: @name, line: index + 1, problem }
 }
 
-// Keeps the line's clock or exception, if it has one.
-fn define(edit constraints: Constraints, line: [u8]) fails Problem {
+// Keeps the line's clock or exception, or returns its count of checks, if it has one.
+fn define(edit constraints: Constraints, line: [u8]) -> CheckCount? fails Problem {
   claim if succeeds { are_understood([words_of(line)]) }
+  claim if succeeds {
+    every count: CheckCount { (result == count) == spells(words_of(line), :count(count)) }
+  }
+
   claim if succeeds {
     every name: Text, period: Period {
       (constraints.periods.get(name) == period)
@@ -171,12 +250,15 @@ fn define(edit constraints: Constraints, line: [u8]) fails Problem {
   }
 
   match parse(line) {
+    some(:count(count)) => return count
     some(:clock(name, period)) => constraints.add_clock(name, period) catch e { fail :conflict(e) }
     some(:multicycle(route, cycles)) => constraints.add_multicycle(route, cycles) catch e {
       fail :conflict(e)
     }
     some(:check(_)) | none => {}
   }
+
+  none
 }
 
 // Counts the line's check, if it has one.

@@ -32,6 +32,33 @@ test "an error names its source and line" {
     == "bad:1: this check's slack, or the total with it, doesn't fit in 64 bits"
 }
 
+test "a count may be repeated, but not changed" {
+  check = "hold core a b 1 1\n"
+  expect error_of("checks 2\n{check}{check}checks 2\n") == "no error"
+  expect error_of("checks 2\n{check}{check}checks 3\n")
+    == "bad:4: this line's count of checks is 3, but the run has 2"
+  expect error_of("checks 1\n{check}{check}checks 2\n")
+    == "bad:1: this line's count of checks is 1, but the run has 2"
+}
+
+test "a run that states its count and has no checks is refused" {
+  expect error_of("checks 1\n") == "bad:1: this line's count of checks is 1, but the run has 0"
+}
+
+test "with a count, even a source that has no checks must end its last line" {
+  run = "clock core 10\nhold core a b 1 1\n"
+  rest = source("rest", each("multicycle a b 1", "# note", " ", "\r", "\u{feff}"))
+  expect load([rest, source("run", run)]).meets_timing()
+  expect load([rest, source("run", "{run}checks 1\n")]) fails LoadError {
+    source: "rest",
+    line: 1,
+    problem: :unfinished_line,
+  }
+
+  expect error_of("hold core a b 1 1\nchecks 1")
+    == "bad:2: this line may have been cut short, as it doesn't end in LF or CR LF"
+}
+
 type Required = Int where 0 <= it <= 120
 type Line = check(Required) | comment | blank
 type Lines = List<Line> where it.size <= 4

@@ -16,10 +16,13 @@ const no_verdict: u8 = 2
 
 // Reports the failing endpoints of a timing run, and its worst and total negative slack.
 // Reads the files, or standard input. Times are whole picoseconds, and each line is one of:
+//   checks N
 //   clock NAME PERIOD
 //   multicycle START END CYCLES
 //   setup CLOCK START END ARRIVAL REQUIRED
 //   hold CLOCK START END ARRIVAL REQUIRED
+// The checks line is optional. With it, all the files together must have exactly N setup and hold
+// lines, and each that isn't empty must end in LF or CR LF.
 // Exits with 0 if timing is met, 1 if it isn't, and 2 for an error.
 data Options { files: List<cli.File> }
 

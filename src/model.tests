@@ -1,5 +1,6 @@
 // Compares the whole report with a slow model that's written from the spec.
 
+import sim
 import ./loading { Source }
 import ./report
 
@@ -112,9 +113,9 @@ fn expected_lines(rows: [Row], exceptions: Exceptions) -> List<Text> {
 }
 
 // The report's lines, without padding or blank lines.
-fn reported_lines(input: [Text], lines_per_source: Int) -> List<Text> {
+fn reported_lines(input: [Text], lines_per_source: Int, ending: Str = "") -> List<Text> {
   sources = input.chunks(lines_per_source)
-    .map(lines => Source { name: "in", contents: lines.join("\n").into_bytes() })
+    .map(lines => Source { name: "in", contents: concat([lines.join("\n"), ending]) })
   text = report.render(loading.load(sources))
   text.lines().filter(line => not line.is_empty()).map(line => line.words().list().join(" "))
 }
@@ -132,4 +133,14 @@ test "the report matches the model, however the lines are ordered and split into
   expect reported_lines(input, input.size) == expected
   expect reported_lines(input.reversed(), input.size) == expected
   expect reported_lines(input, 2) == expected
+
+  // The right count changes nothing, wherever it is, and any other is refused.
+  var counted = copy input
+  place = Sim.below(input.size + 1)
+  counted.insert(place, "checks {rows.size}")
+  if rows.size > 0 { expect reported_lines(counted, 2, "\n") == expected }
+  for wrong in [rows.size - 1, rows.size + 1] {
+    counted[place] = "checks {wrong}"
+    expect reported_lines(counted, 2, "\n") fails loading.LoadError { .. }
+  }
 }

@@ -2,15 +2,24 @@
 
 import ./timing { Check, Cycles, Kind, Period, Route }
 
-pub type Statement = clock(name: Text, period: Period) | multicycle(Route, Cycles) | check(Check)
+// How many setup and hold lines a whole run says that it has.
+pub type CheckCount = Int where it >= 1
+
+pub type Statement =
+  | count(CheckCount)
+  | clock(name: Text, period: Period)
+  | multicycle(Route, Cycles)
+  | check(Check)
 
 pub table Malformed | message: LogLine {
   not_utf8          | "the line isn't UTF-8"
   carriage_return   | "lines must end in LF or CR LF"
-  unknown_keyword   | "expected clock, multicycle, setup or hold"
+  unknown_keyword   | "expected checks, clock, multicycle, setup or hold"
+  count_fields      | "expected checks N"
   clock_fields      | "expected clock NAME PERIOD"
   exception_fields  | "expected multicycle START END CYCLES"
   check_fields      | "expected setup or hold, then CLOCK START END ARRIVAL REQUIRED"
+  bad_count         | "a count of checks must be a whole number, at least 1, that fits in 64 bits"
   bad_period        | "a period must be a whole number of picoseconds, at least 1, that fits in 64 bits"
   bad_cycles        | "a cycle count must be a whole number, at least 1, that fits in 64 bits"
   bad_time          | "a time must be a whole number of picoseconds that fits in 64 bits"
@@ -27,6 +36,7 @@ pub spec fn words_of(line: [u8]) -> Words {
 // Whether these words are how README.md says to write this statement.
 pub spec fn spells(words: Words, statement: Statement) -> Bool {
   match statement {
+    :count(count) => words.size == 2 and words[0] == "checks" and parsed_int(words[1]) == count
     :clock(name, period) => words.size == 3
       and words[0] == "clock"
       and words[1] == name
@@ -60,6 +70,7 @@ pub fn parse(line: [u8]) -> Statement? fails Malformed {
   words = words_before_comment(line)
   keyword = try words.first()
   fields = words[1..]
+  if keyword == "checks" { return parse_count(fields) }
   if keyword == "clock" { return parse_clock(fields) }
   if keyword == "multicycle" { return parse_multicycle(fields) }
   parse_check(Kind.from_name(keyword) else fail :unknown_keyword, fields)
@@ -78,6 +89,11 @@ fn words_before_comment(line: [u8]) -> List<Str> fails Malformed {
   }
 
   words
+}
+
+fn parse_count(fields: [Str]) -> Statement fails Malformed {
+  [count] = fields else fail :count_fields
+  :count(positive(count) else fail :bad_count)
 }
 
 fn parse_clock(fields: [Str]) -> Statement fails Malformed {

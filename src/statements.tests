@@ -1,3 +1,4 @@
+expect parse("checks 417") == :count(417)
 expect parse("clock core 1000") == :clock("core", 1000)
 expect parse("multicycle u/a[0] u/b#1 3") == :multicycle(Route { start: "u/a[0]", end: "u/b#1" }, 3)
 
@@ -15,6 +16,7 @@ test "spacing and comments are ignored" {
 
 test "a line with the wrong fields is refused" {
   expect parse("Setup core a b 1 2") fails :unknown_keyword
+  expect parse(each("checks", "checks 1 2", "checks #1")) fails :count_fields
   expect parse(each("clock", "clock core", "clock core 1 2")) fails :clock_fields
   expect parse(each("multicycle a 2", "multicycle a b 2 3")) fails :exception_fields
   expect parse(
@@ -29,6 +31,7 @@ test "a number that's out of range, or not whole, is refused" {
   expect parse("setup core a b {bad} 0") fails :bad_time
   expect parse("setup core a b 0 {bad}") fails :bad_time
   for number in [bad, "0", "-1"] {
+    expect parse("checks {number}") fails :bad_count
     expect parse("clock core {number}") fails :bad_period
     expect parse("multicycle a b {number}") fails :bad_cycles
   }

@@ -27,6 +27,7 @@ function print_totals(name, file) {
 function endpoint_name(end) { return "top/u" int(end / 32) "/q_reg[" end % 32 "]" }
 
 BEGIN {
+  print "checks 1000000"
   for (c = 0; c < 200; c++) print "clock clk" c, 500 + 100 * (c % 8)
   for (n = 0; n < 1000000; n++) {
     end = n % 200000
