@@ -164,3 +164,39 @@ test "a run that states its count doesn't pass on a number that was cut short" w
       == refusal("stdin:3: {cut}")
   })
 }
+
+test "a file that's named twice is refused" with scenarios {
+  with_tool(() => {
+    write_file("run.txt", each("clock c 1000\nsetup c a z 1010 950\n", ""))
+    expect run_command("run.txt ./run.txt")
+      == refusal("./run.txt: this file is already named as run.txt")
+  })
+}
+
+test "different files with the same text each count" with scenarios {
+  with_tool(() => {
+    for name in ["one.txt", "two.txt"] {
+      write_file(name, "clock c 1000\nmulticycle a zz 2\nsetup c a z 1010 950")
+    }
+
+    stdout = """
+      Endpoint  Clock  Fails  WNS ps  TNS ps  Failing  Checks
+      z         c      setup     -60    -120        2       2
+
+      Clock       Kind   WNS ps  TNS ps  Failing  Checks
+      c           setup     -60    -120        2       2
+      c           hold        0       0        0       0
+      c           both      -60    -120        2       2
+      all clocks  setup     -60    -120        2       2
+      all clocks  hold        0       0        0       0
+      all clocks  both      -60    -120        2       2
+
+      Warning: no check matches the multicycle exception from a to zz
+
+      FAIL: 2 of 2 checks failed at 1 endpoint, WNS -60 ps, TNS -120 ps
+
+      """
+
+    expect run_command("one.txt two.txt") == CommandResult { exit_code: 1, stdout }
+  })
+}
