@@ -65,6 +65,21 @@ fn read_sources(files: [cli.File]) -> List<Source> {
     }
   }
 
+  // No file is read twice, whatever its names.
+  claim if succeeds {
+    every later in 0..files.size {
+      every earlier in 0..later {
+        any io.File.stat(one) returned first {
+          any io.File.stat(other) returned second {
+            one.name == files[earlier].path().display()
+              and other.name == files[later].path().display()
+              and not first.is_same_file(second)
+          }
+        }
+      }
+    }
+  }
+
   if files.is_empty() { return [Source { name: "stdin", contents: read_stdin() }] }
   files.map(file => Source { name: "{file}", contents: read_unchanged(io.open(file.path())) })
 }

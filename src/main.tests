@@ -1,3 +1,4 @@
+import file_details
 import sim
 import server/scenarios { CommandResult, run_command, write_file }
 
@@ -198,5 +199,48 @@ test "different files with the same text each count" with scenarios {
       """
 
     expect run_command("one.txt two.txt") == CommandResult { exit_code: 1, stdout }
+  })
+}
+
+type Twin = left | middle | right
+
+table Spelling | prefix: Str {
+  plain        | ""
+  dotted       | "./"
+  roundabout   | "folder/../"
+  absolute     | "/here/"
+  symlink      | "soft-"
+  hard_link    | "hard-"
+}
+
+data Naming { twin: Twin, spelling: Spelling }
+type Namings = List<Naming> where it.size <= 4
+
+fn Naming.name(self) -> Text { "{@spelling.prefix}{@twin.name}" }
+
+test "each file is counted once or the run is refused, however its files are named" (
+  namings: Namings,
+) with scenarios {
+  with_tool(() => {
+    write_file("folder/other", "")
+    for twin in Twin.all {
+      write_file(twin.name, "hold core a b 20 30\n")
+      scenarios.main_host().run_function(() => {
+        here = io.Folder.open_to_edit(".")
+        file_details.make_symlink_below(here, "soft-{twin.name}", twin.name)
+        file_details.make_hard_link_in(here, twin.name, "hard-{twin.name}")
+      })
+    }
+
+    result = run_command("clocks {namings.map(naming => naming.name()).join(" ")}")
+    for at, naming in namings {
+      earlier = namings[..at].first_where(other => other.twin == naming.twin) else continue
+      expect result == refusal("{naming.name()}: this file is already named as {earlier.name()}")
+      return
+    }
+
+    expect result == run_command("clocks {namings.map(naming => naming.twin.name).join(" ")}")
+    expect result.exit_code == 1
+    expect namings.is_empty() or result.stdout.ends_with(" TNS {-10 * namings.size} ps\n")
   })
 }

@@ -27,6 +27,24 @@ mkfifo pipe
 expect_exit 0 "$PROGRAM" pipe
 grep -qx 'PASS: 0 of 1 check failed' out
 
+# One file is refused under any two names. A pipe is refused without waiting for a second writer.
+ln -s run symlink
+ln run hard-link
+for name in run "$PWD/run" symlink hard-link /dev/stdin; do
+  expect_exit 2 "$PROGRAM" run exceptions "$name" < run 2> errors
+  [ ! -s out ]
+  grep -qxF "slack: $name: this file is already named as run" errors
+done
+cat run > pipe &
+expect_exit 2 "$PROGRAM" pipe ./pipe
+
+# Two pipes with the same text each count.
+mkfifo other-pipe
+cat run > pipe &
+cat run > other-pipe &
+expect_exit 1 "$PROGRAM" pipe other-pipe
+grep -qx 'FAIL: 2 of 2 checks failed at 1 endpoint, WNS -550 ps, TNS -1100 ps' out
+
 expect_exit 2 "$PROGRAM" run missing
 expect_exit 2 "$PROGRAM" .
 
