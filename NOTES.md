@@ -4,9 +4,8 @@
 1. **Is a multicycle count meant to differ from SDC's?** SPEC.md says that N moves the setup edge N periods later and the hold edge N − 1. The program does just that to the required times that it's given, so even N = 1 relaxes setup by a period. SDC's `set_multicycle_path N -setup` moves both edges N − 1 periods from where a single-cycle run has them. So a count that's copied from SDC gives setup one period more here than there, which could pass a path that really fails. The two agree only if the setup required times of those paths leave out the first period.
 2. **Should a total count every failing check?** SPEC.md says so, and the program does. Most timing tools count only each endpoint's worst path, so their TNS can be nearer to zero than this one.
 3. **Should an exception that matches no check fail the run?** Today it's a warning. With a 1000 ps clock, `hold c a z 100 30` misses by 930 ps under `multicycle a z 2`. Misspell that as `multicycle a zz 2`, and the run passes with exit code 0. Failing it would also fail a block that's checked against the whole chip's exceptions.
-4. **Should a file that's named twice be refused?** Today it's counted twice with no warning, even through a link, so `slack example.txt example.txt` doubles TNS. PASS or FAIL stays the same.
-5. **Is an endpoint that two clocks capture one endpoint or two?** Today it's two, so that each clock's total is the sum of its endpoints'. It gets two rows, neither with its whole total, and the verdict says "at 2 endpoints".
-6. **Should other projects be able to add the library?** Today only code in this project can import it, and `stet add` refuses the folder. Making it a package would move the command out of src/main.stet.
+4. **Is an endpoint that two clocks capture one endpoint or two?** Today it's two, so that each clock's total is the sum of its endpoints'. It gets two rows, neither with its whole total, and the verdict says "at 2 endpoints".
+5. **Should other projects be able to add the library?** Today only code in this project can import it, and `stet add` refuses the folder. Making it a package would move the command out of src/main.stet.
 
 ## Rules that must always hold
 1. A multicycle exception of N moves the setup edge N periods later and the hold edge N − 1, never the same amount. It moves no other path.
@@ -16,6 +15,7 @@
 5. Every failing endpoint is listed once, and the one that misses by most comes first.
 6. A design never passes while a check fails, or because a check was skipped.
 7. A run that states its count gets a verdict only if it has exactly that many checks, and no file of it stops in the middle of a line.
+8. No file's checks are counted twice.
 
 ## Other rules
 - A slack of exactly 0 passes.
@@ -31,3 +31,4 @@
 - A file that has only a byte-order mark isn't empty, so a run that states its count refuses it.
 - Only the first error is reported. A file that stops in the middle of a line comes before a wrong count, and of counts that differ, the error names the first that's wrong.
 - A file that changes while it's being read is an error, and so is one that standard input is redirected from. A change is noticed by the file's size and modification time, so a pipe has no such check.
+- Two names are the same file if they have the same device and inode when they're opened. That goes for pipes, devices and empty files too. A copy is a different file, and so is one that takes over a name between two reads.

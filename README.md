@@ -3,7 +3,7 @@
 Keeps the worst negative slack (WNS) and the total negative slack (TNS) of a timing run's setup and hold checks, for each endpoint and each clock. It's a library, with a command that prints a signoff report.
 
 ## The command
-Build it with `stet release -o out/slack`. It reads the files that you name, or standard input.
+Build it with `stet release -o out/slack`. It reads the files that you name, or standard input. Naming one file twice, by any spelling or link, is an error.
 
     $ out/slack example.txt
     Endpoint  Clock  Fails  WNS ps  TNS ps  Failing  Checks
@@ -70,6 +70,7 @@ For every input, from the files to the exit code. An endpoint that two clocks ca
 
 **Reading**
 - Every file that's named is read whole, or standard input if none is.
+- If they're read, no two of the names led to the same file, by its device and inode.
 - If they load, the ledger has each check line once, with the names and times that were written, and no other check. It has just the clocks and exceptions that were written. Only blank lines and comments are passed over.
 - A run with a `checks` line loads only if it has exactly that many checks, and each of its files is empty or ends in LF.
 

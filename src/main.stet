@@ -7,6 +7,7 @@ must only panic explicitly
 
 import cli
 import io
+import system
 import ./loading { Source }
 import ./report
 
@@ -27,6 +28,14 @@ const no_verdict: u8 = 2
 data Options { files: List<cli.File> }
 
 Options is cli.Cli { files as "FILE" }
+
+data NamedTwice { name: Text, earlier: Text }
+
+NamedTwice is Shown {
+  fn text(self) -> LogLine {
+    "{system.unquoted_line(@name)}: this file is already named as {system.unquoted_line(@earlier)}"
+  }
+}
 
 // The start of one run and the end of the next could pass, though both fail. Reading the file again
 // would be no safer, since its writer may not have finished.
@@ -81,7 +90,32 @@ fn read_sources(files: [cli.File]) -> List<Source> {
   }
 
   if files.is_empty() { return [Source { name: "stdin", contents: read_stdin() }] }
-  files.map(file => Source { name: "{file}", contents: read_unchanged(io.open(file.path())) })
+
+  var sources = List<Source>(), names = Map<(Int, Int), Text>()  // by device and inode
+  spec var stats = List<io.Stat>()
+  for at, file in files {
+    invariant stats.size == at and every stat in stats { names.has((stat.device, stat.inode)) }
+    invariant every later in 0..at {
+      every earlier in 0..later { not stats[earlier].is_same_file(stats[later]) }
+    }
+
+    invariant every i in 0..at {
+      any io.File.stat(input) returned stat {
+        input.name == files[i].path().display() and stat == stats[i]
+      }
+    }
+
+    // This is tested before the read, which for a named pipe would wait for a second writer.
+    input = io.open(file.path())
+    stat = input.stat()
+    identity = (stat.device, stat.inode)
+    if names.get(identity) is some(earlier) { fail NamedTwice { name: "{file}", earlier } }
+    names[identity] = "{file}"
+    spec stats = stats + [stat]
+    sources.push(Source { name: "{file}", contents: read_unchanged(input) })
+  }
+
+  sources
 }
 
 fn main() -> u8 {
