@@ -244,3 +244,37 @@ test "each file is counted once or the run is refused, however its files are nam
     expect namings.is_empty() or result.stdout.ends_with(" TNS {-10 * namings.size} ps\n")
   })
 }
+
+test "with --strict, misspelled exceptions are refused and don't hide a violation" with scenarios {
+  with_tool(() => {
+    input = "clock c 1000\nmulticycle a zz 2\nmulticycle b wrong_q 2\nhold c a z 100 30\n"
+    expect run_command("--strict", input: input) == CommandResult {
+      exit_code: 2,
+      stderr: "slack: no check matches the multicycle exception from a to zz\n"
+        + "slack: no check matches the multicycle exception from b to wrong_q\n",
+    }
+  })
+}
+
+test "with --strict, a run whose exceptions all match gets its usual report" with scenarios {
+  with_tool(() => {
+    stdout = """
+      Endpoint  Clock  Fails  WNS ps  TNS ps  Failing  Checks
+      z         c      hold     -930    -930        1       1
+
+      Clock       Kind   WNS ps  TNS ps  Failing  Checks
+      c           setup       0       0        0       0
+      c           hold     -930    -930        1       1
+      c           both     -930    -930        1       1
+      all clocks  setup       0       0        0       0
+      all clocks  hold     -930    -930        1       1
+      all clocks  both     -930    -930        1       1
+
+      FAIL: 1 of 1 check failed at 1 endpoint, WNS -930 ps, TNS -930 ps
+
+      """
+
+    expect run_command("--strict", input: "clock c 1000\nmulticycle a z 2\nhold c a z 100 30\n")
+      == CommandResult { exit_code: 1, stdout }
+  })
+}
