@@ -8,6 +8,7 @@ must only panic explicitly
 import cli
 import io
 import system
+import ./ledger { Ledger }
 import ./loading { Source }
 import ./report
 
@@ -25,7 +26,10 @@ const no_verdict: u8 = 2
 // The checks line is optional. With it, all the files together must have exactly N setup and hold
 // lines, and each that isn't empty must end in LF or CR LF.
 // Exits with 0 if timing is met, 1 if it isn't, and 2 for an error.
-data Options { files: List<cli.File> }
+data Options {
+  strict: Bool,  // make it an error if a multicycle exception matches no check
+  files: List<cli.File>,
+}
 
 Options is cli.Cli { files as "FILE" }
 
@@ -118,12 +122,20 @@ fn read_sources(files: [cli.File]) -> List<Source> {
   sources
 }
 
+spec fn every_exception_matches(ledger: Ledger) -> Bool {
+  every route, _ in ledger.constraints.multicycles {
+    any check in ledger.checks { check.route == route }
+  }
+}
+
 fn main() -> u8 {
   // A verdict is that of all the files that were named, and its whole report has been printed.
+  // With --strict, there's one only if every exception matches a check.
   claim cli.read failed _ or result == 2 or any cli.read<Options>(_, _, _, _, _) returned options {
     any read_sources(files) returned sources {
       files == options.files and any loading.load(loaded) returned ledger {
         loaded == sources
+          and (not options.strict or every_exception_matches(ledger))
           and io.printed() == report.render(ledger)
           and result == if ledger.meets_timing() { 0 } else { 1 }
       }

@@ -278,3 +278,38 @@ test "with --strict, a run whose exceptions all match gets its usual report" wit
       == CommandResult { exit_code: 1, stdout }
   })
 }
+
+type Pin = a | b | c
+
+data Hop { start: Pin, end: Pin }
+data Hold { hop: Hop, arrival: Arrival }
+
+test "--strict names just the exceptions that match no check, and else changes nothing" (
+  exceptions: List<Hop>,
+  holds: List<Hold>,
+) with scenarios {
+  var input = "clock core 1000\n"
+  for hop in exceptions { input.add("multicycle {hop.start.name} {hop.end.name} 2\n") }
+  for hold in holds {
+    input.add("hold core {hold.hop.start.name} {hold.hop.end.name} {hold.arrival} 30\n")
+  }
+
+  var stderr = ""
+  for start in Pin.all {
+    for end in Pin.all {
+      hop = Hop { start, end }
+      if exceptions.has(hop) and not holds.any(hold => hold.hop == hop) {
+        stderr.add(
+          "slack: no check matches the multicycle exception from {start.name} to {end.name}\n"
+        )
+      }
+    }
+  }
+
+  with_tool(() => {
+    usual = run_command("", input: input)
+    expect usual.exit_code < 2 and usual.stderr == ""
+    expect run_command("--strict", input: input)
+      == if stderr.is_empty() { usual } else { CommandResult { exit_code: 2, stderr } }
+  })
+}
