@@ -3,9 +3,8 @@
 ## Open questions
 1. **Is a multicycle count meant to differ from SDC's?** SPEC.md says that N moves the setup edge N periods later and the hold edge N − 1. The program does just that to the required times that it's given, so even N = 1 relaxes setup by a period. SDC's `set_multicycle_path N -setup` moves both edges N − 1 periods from where a single-cycle run has them. So a count that's copied from SDC gives setup one period more here than there, which could pass a path that really fails. The two agree only if the setup required times of those paths leave out the first period.
 2. **Should a total count every failing check?** SPEC.md says so, and the program does. Most timing tools count only each endpoint's worst path, so their TNS can be nearer to zero than this one.
-3. **Should an exception that matches no check fail the run?** Today it's a warning. With a 1000 ps clock, `hold c a z 100 30` misses by 930 ps under `multicycle a z 2`. Misspell that as `multicycle a zz 2`, and the run passes with exit code 0. Failing it would also fail a block that's checked against the whole chip's exceptions.
-4. **Is an endpoint that two clocks capture one endpoint or two?** Today it's two, so that each clock's total is the sum of its endpoints'. It gets two rows, neither with its whole total, and the verdict says "at 2 endpoints".
-5. **Should other projects be able to add the library?** Today only code in this project can import it, and `stet add` refuses the folder. Making it a package would move the command out of src/main.stet.
+3. **Is an endpoint that two clocks capture one endpoint or two?** Today it's two, so that each clock's total is the sum of its endpoints'. It gets two rows, neither with its whole total, and the verdict says "at 2 endpoints".
+4. **Should other projects be able to add the library?** Today only code in this project can import it, and `stet add` refuses the folder. Making it a package would move the command out of src/main.stet.
 
 ## Rules that must always hold
 1. A multicycle exception of N moves the setup edge N periods later and the hold edge N − 1, never the same amount. It moves no other path.
@@ -16,11 +15,12 @@
 6. A design never passes while a check fails, or because a check was skipped.
 7. A run that states its count gets a verdict only if it has exactly that many checks, and no file of it stops in the middle of a line.
 8. No file's checks are counted twice.
+9. With `--strict`, a run gets a verdict only if every exception matches a check.
 
 ## Other rules
 - A slack of exactly 0 passes.
 - Names are matched exactly, with no wildcards. They're UTF-8, have no spaces and don't start with `#`.
-- An exception applies to its path under every clock. One that matches no check gets a warning, which doesn't change the verdict.
+- An exception applies to its path under every clock. One check on that path, setup or hold, is enough to match it.
 - A clock or an exception may be repeated with the same number. Another number is an error.
 - Each check line counts, even if it repeats another, since two paths can share their start and end.
 - An endpoint that several clocks capture is totaled, listed and counted once for each.

@@ -44,6 +44,9 @@ The `checks N` line is optional. It says that all the files together have exactl
 
 Put the line where a cut can't remove it: in a file that the timing run doesn't write, such as the one with your clocks. If the timing run has to write it, make it the first line of every file, and never only the last. Take N from the timing tool's own count, since counting the lines of a cut file would agree with the cut.
 
+### Refusing a misspelled exception
+An exception that matches no check gets a warning in the report, since a block is often checked against the whole chip's exceptions. With `--strict` it's an error, whether the checks pass or fail, and the error names the start and end of every such exception. If all of them match, the option changes nothing.
+
 ## The library
 From a file in src/:
 
@@ -86,13 +89,14 @@ For every input, from the files to the exit code. An endpoint that two clocks ca
 **The report**
 - The endpoint table has a row for each ranked endpoint, in that order. The clock table has the setup, hold and combined rows of every clock, and then the design's. Each row has the ledger's names and numbers, and there are no other rows. This proof stops at the cells: the library function that lines them up is only tested.
 - The report has both tables whole, and ends with a verdict that says PASS exactly when timing is met.
-- Once its command line is accepted, the command exits with 0 only if timing is met, and with 1 only if it isn't, and in both cases it has printed the whole report. It exits with 2 only if reading, loading or printing failed.
+- Once its command line is accepted, the command exits with 0 only if timing is met, and with 1 only if it isn't, and in both cases it has printed the whole report. It exits with 2 only if reading, loading or printing failed, or `--strict` was given and an exception matches no check.
+- With `--strict`, it exits with 0 or 1 only if every exception matches a check.
 
 ## What's only tested
 - That a file which changes while it's being read is refused.
 - That valid input always loads, that a bare CR is refused as a line ending, and the text and line number of an error.
 - The order of ties and of clocks, the headings, the Fails column, and the tables' layout.
-- The numbers in the verdict's line, and that each unused exception gets its warning.
+- The numbers in the verdict's line, and that each unused exception gets its warning, or is named in the error of `--strict`.
 - The exit code for a wrong option.
 
 Whole reports are compared with a simple model on generated runs. The built command is run on a million checks with 200 clocks, and every row that it prints is compared with awk's.
@@ -105,5 +109,5 @@ In the command, only that a count of checks doesn't overflow. The proofs don't c
   - a file of exceptions that's cut between lines, empty or left out. A lost exception can hide a hold violation, and leaves no warning.
   - lost checks that are made up for by as many others, such as those of a copy or of an older run.
   - a cut line that something else has finished, as `cat`, `grep` or `sort` may. So name the files, and don't pipe them in.
-- **That every exception was applied.** One that's misspelled, or has a wildcard, leaves its hold check where it was, which can pass a path that would fail. The report warns of it, but the exit code is still 0.
+- **That every exception was applied.** One that's misspelled, or has a wildcard, leaves its hold check where it was, which can pass a path that would fail. The report warns of it, but the exit code is still 0 unless you give `--strict`. Even that can't catch a slip that spells the path of another check.
 - **That the library took every check.** A ledger doesn't remember one that `add` refused, so a caller that carries on can still meet timing. The command stops there with an error.

@@ -147,12 +147,20 @@ pub fn Ledger.meets_timing(self) -> Bool {
   @totals.both.checks > 0 and @totals.both.failing == 0
 }
 
+pub spec fn every_exception_matches(ledger: Ledger) -> Bool {
+  every route, _ in ledger.constraints.multicycles {
+    any check in ledger.checks { check.route == route }
+  }
+}
+
 // The exceptions that no check has matched, which may be misspelled.
 pub fn Ledger.unused_exceptions(self) -> List<Route> {
   claim every route: Route {
     result.has(route)
       == (@constraints.multicycles.has(route) and not @checks.any(check => check.route == route))
   }
+
+  claim result.is_empty() == every_exception_matches(self)
 
   @constraints.multicycles.keys().filter(route => not @applied.has(route))
 }

@@ -8,7 +8,7 @@ must only panic explicitly
 import cli
 import io
 import system
-import ./ledger { Ledger }
+import ./ledger { every_exception_matches }
 import ./loading { Source }
 import ./report
 
@@ -122,12 +122,6 @@ fn read_sources(files: [cli.File]) -> List<Source> {
   sources
 }
 
-spec fn every_exception_matches(ledger: Ledger) -> Bool {
-  every route, _ in ledger.constraints.multicycles {
-    any check in ledger.checks { check.route == route }
-  }
-}
-
 fn main() -> u8 {
   // A verdict is that of all the files that were named, and its whole report has been printed.
   // With --strict, there's one only if every exception matches a check.
@@ -148,10 +142,18 @@ fn main() -> u8 {
     or read_sources failed _
     or loading.load failed _
     or io.write_stdout failed _
+    or any cli.read<Options>(_, _, _, _, _) returned options {
+      options.strict and any loading.load(_) returned ledger { not every_exception_matches(ledger) }
+    }
 
   options = cli.read<Options>("slack") catch e { return cli.report(e) }
   sources = read_sources(options.files) catch e { return io.report(no_verdict, "slack: {e}") }
   ledger = loading.load(sources) catch e { return io.report(no_verdict, "slack: {e}") }
+  if options.strict and not ledger.unused_exceptions().is_empty() {
+    for message in report.unused_exception_messages(ledger) { io.print_error("slack: {message}") }
+    return no_verdict
+  }
+
   io.write_stdout(report.render(ledger)) catch e {
     return io.report(no_verdict, "slack: the report is incomplete: {e}")
   }

@@ -313,3 +313,19 @@ test "--strict names just the exceptions that match no check, and else changes n
       == if stderr.is_empty() { usual } else { CommandResult { exit_code: 2, stderr } }
   })
 }
+
+test "--strict shows a long name whole, and sends no escape codes to the terminal" with scenarios {
+  with_tool(() => {
+    long = "top/u1".repeat(5000)
+    result = run_command("--strict", input: "multicycle {long} x\u{1b}[31my 2\n")
+    expect result.exit_code == 2 and result.stdout == ""
+    expect result.stderr.contains(" from {long} to x") and not result.stderr.has('\u{1b}')
+  })
+}
+
+test "the help covers the count and --strict" with scenarios {
+  with_tool(() => {
+    help = run_command("--help").stdout
+    expect help.contains("checks N") and help.contains("--strict")
+  })
+}

@@ -139,12 +139,16 @@ fn totals_rows(name: Text, totals: Totals) -> List<List<Text>> {
   ]
 }
 
-fn warnings(ledger: Ledger) -> Text {
+// A message for each exception that no check has matched.
+pub fn unused_exception_messages(ledger: Ledger) -> List<Text> {
   ledger.unused_exceptions()
     .map(route => printf.replace_control_chars("{route.start} to {route.end}"))
     .sorted()
-    .map(route => "Warning: no check matches the multicycle exception from {route}\n")
-    .join("")
+    .map(route => "no check matches the multicycle exception from {route}")
+}
+
+fn warnings(ledger: Ledger) -> Text {
+  unused_exception_messages(ledger).map(message => "Warning: {message}\n").join("")
 }
 
 fn verdict(ledger: Ledger, failing_endpoints: Int) -> Text {

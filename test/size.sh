@@ -77,6 +77,13 @@ BEGIN {
 } > expected
 
 code=0
-"$PROGRAM" in > out || code=$?
+"$PROGRAM" --strict in > out || code=$?
 [ "$code" = 1 ]
 tr -s ' ' < out | diff expected - > differences || { head -n 20 differences; exit 1; }
+
+# Every one of many unmatched exceptions is named, even to a reader that's slow to start.
+awk 'BEGIN { for (n = 0; n < 100000; n++) print "multicycle a z" n, 2 }' > unmatched
+"$PROGRAM" --strict unmatched 2>&1 > out | { sleep 1; cat; } > errors
+[ ! -s out ]
+awk '{ print "slack: no check matches the multicycle exception from", $2, "to", $3 }' unmatched |
+  sort | cmp - errors
