@@ -1,11 +1,5 @@
 # Notes
 
-## Open questions
-1. **Is a multicycle count meant to differ from SDC's?** SPEC.md says that N moves the setup edge N periods later and the hold edge N − 1. The program does just that to the required times that it's given, so even N = 1 relaxes setup by a period. SDC's `set_multicycle_path N -setup` moves both edges N − 1 periods from where a single-cycle run has them. So a count that's copied from SDC gives setup one period more here than there, which could pass a path that really fails. The two agree only if the setup required times of those paths leave out the first period.
-2. **Should a total count every failing check?** SPEC.md says so, and the program does. Most timing tools count only each endpoint's worst path, so their TNS can be nearer to zero than this one.
-3. **Is an endpoint that two clocks capture one endpoint or two?** Today it's two, so that each clock's total is the sum of its endpoints'. It gets two rows, neither with its whole total, and the verdict says "at 2 endpoints".
-4. **Should other projects be able to add the library?** Today only code in this project can import it, and `stet add` refuses the folder. Making it a package would move the command out of src/main.stet.
-
 ## Rules that must always hold
 1. A multicycle exception of N moves the setup edge N periods later and the hold edge N − 1, never the same amount. It moves no other path.
 2. An endpoint's total is the sum of its failing checks. A passing check never adds to a total.

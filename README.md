@@ -37,7 +37,9 @@ Give the required times as they are before any exception. Then, with periods of 
 | setup | required − arrival | required + N periods − arrival |
 | hold | arrival − required | arrival − (required + (N − 1) periods) |
 
-**This N isn't SDC's.** `set_multicycle_path N` gives setup one period less than this does. See the open questions in NOTES.md.
+**This N isn't SDC's.** SDC's `set_multicycle_path N -setup` moves both edges N − 1 periods from where a single-cycle run has them. Here the hold edge moves the same, but the setup edge moves N periods, so even N = 1 relaxes setup. A count that's copied from SDC therefore gives setup one period more than it has there, which can pass a path that really fails. The two agree only if the setup required times of those paths leave out the first period.
+
+**A total counts every failing check.** Other tools may count only each endpoint's worst, so their TNS can be nearer to zero than this one.
 
 ### Refusing a run that was cut short
 The `checks N` line is optional. It says that all the files together have exactly N setup and hold lines, and N is at least 1. It may be repeated with the same number, and it changes nothing in a report. With it, any other number of checks is an error. So is a file, or standard input, that isn't empty and doesn't end in LF or CR LF, even if it holds no checks.
@@ -73,7 +75,7 @@ For every input, from the files to the exit code. An endpoint that two clocks ca
 
 **Reading**
 - Every file that's named is read whole, or standard input if none is.
-- If they're read, no two of the names led to the same file, by its device and inode.
+- Reading succeeds only if no two of the names lead to the same file, by its device and inode.
 - If they load, the ledger has each check line once, with the names and times that were written, and no other check. It has just the clocks and exceptions that were written. Only blank lines and comments are passed over.
 - A run with a `checks` line loads only if it has exactly that many checks, and each of its files is empty or ends in LF.
 
@@ -93,8 +95,8 @@ For every input, from the files to the exit code. An endpoint that two clocks ca
 - With `--strict`, it exits with 0 or 1 only if every exception matches a check.
 
 ## What's only tested
-- That a file which changes while it's being read is refused.
-- That valid input always loads, that a bare CR is refused as a line ending, and the text and line number of an error.
+- That a file which changes while it's being read is refused, and that different files with the same text are accepted.
+- That valid input always loads, that a correct `checks` line changes nothing in the report, that a bare CR is refused as a line ending, and the text and line number of an error.
 - The order of ties and of clocks, the headings, the Fails column, and the tables' layout.
 - The numbers in the verdict's line, and that each unused exception gets its warning, or is named in the error of `--strict`.
 - The exit code for a wrong option.
@@ -109,5 +111,6 @@ In the command, only that a count of checks doesn't overflow. The proofs don't c
   - a file of exceptions that's cut between lines, empty or left out. A lost exception can hide a hold violation, and leaves no warning.
   - lost checks that are made up for by as many others, such as those of a copy or of an older run.
   - a cut line that something else has finished, as `cat`, `grep` or `sort` may. So name the files, and don't pipe them in.
+- **That no check was given twice.** A copy of a file is a different file, and so is a pipe that it's fed into. Only a `checks` line catches those.
 - **That every exception was applied.** One that's misspelled, or has a wildcard, leaves its hold check where it was, which can pass a path that would fail. The report warns of it, but the exit code is still 0 unless you give `--strict`. Even that can't catch a slip that spells the path of another check.
 - **That the library took every check.** A ledger doesn't remember one that `add` refused, so a caller that carries on can still meet timing. The command stops there with an error.
