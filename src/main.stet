@@ -99,6 +99,8 @@ fn read_sources(files: [cli.File]) -> List<Source> {
   spec var stats = List<io.Stat>()
   for at, file in files {
     invariant stats.size == at and every stat in stats { names.has((stat.device, stat.inode)) }
+
+    // The files so far are all different, since each was new to the map.
     invariant every later in 0..at {
       every earlier in 0..later { not stats[earlier].is_same_file(stats[later]) }
     }
