@@ -68,7 +68,7 @@ From a file in src/:
       Console.print("{ledger.clock("core").setup.total}")             // -50
     }
 
-`ranking.violators` lists a ledger's failing endpoints, `loading.load` builds a ledger from text by the same rules as the command, and `report.render` writes the report.
+`ranking.violators` lists a ledger's failing endpoints, `loading.load` builds a ledger from text, and `report.render` writes the report. Loading follows the same rules for `checks N`. It can't tell which file a text came from, and leaves `Ledger.unused_exceptions` to its caller.
 
 ## What's proved
 For every input, from the files to the exit code. An endpoint that two clocks capture counts as two here and in the report, each with just that clock's checks.
@@ -92,7 +92,7 @@ For every input, from the files to the exit code. An endpoint that two clocks ca
 - The endpoint table has a row for each ranked endpoint, in that order. The clock table has the setup, hold and combined rows of every clock, and then the design's. Each row has the ledger's names and numbers, and there are no other rows. This proof stops at the cells: the library function that lines them up is only tested.
 - The report has both tables whole, and ends with a verdict that says PASS exactly when timing is met.
 - Once its command line is accepted, the command exits with 0 only if timing is met, and with 1 only if it isn't, and in both cases it has printed the whole report. It exits with 2 only if reading, loading or printing failed, or `--strict` was given and an exception matches no check.
-- With `--strict`, it exits with 0 or 1 only if every exception matches a check.
+- With `--strict`, it gives a verdict only if every exception matches a check.
 
 ## What's only tested
 - That a file which changes while it's being read is refused, and that different files with the same text are accepted.
