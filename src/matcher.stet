@@ -1,0 +1,96 @@
+// Finds the exceptions that match a path, and the narrowest of them. An exception is given by its
+// start and end patterns, as a Route.
+
+import bitset { BitSet }
+import ./pattern { Pattern, matches }
+import ./timing { Route }
+
+// Whether this exception matches this path. If the path is another exception's, that one is within
+// it.
+pub spec fn covers(exception: Route, route: Route) -> Bool {
+  matches(exception.start, route.start) and matches(exception.end, route.end)
+}
+
+pub spec fn is_narrower(one: Route, other: Route) -> Bool {
+  covers(other, one) and not covers(one, other)
+}
+
+// Whether this exception matches the path, and none of these that's narrower does.
+pub spec fn is_narrowest(exceptions: [Route], exception: Route, route: Route) -> Bool {
+  covers(exception, route)
+    and not any other in exceptions { covers(other, route) and is_narrower(other, exception) }
+}
+
+pub fn has_star(exception: Route) -> Bool { exception.start.has('*') or exception.end.has('*') }
+
+// An exception that has a star, and its position among all the exceptions.
+type Starred { position: Size, start: Pattern, end: Pattern }
+
+fn Starred.accepts(self, start: Str, end: Str) -> Bool {
+  @start.accepts(start) and @end.accepts(end)
+}
+
+pub type Matcher {
+  pub readonly exceptions: ProofOnly<List<Route>>,
+  plain: Map<Route, Size>,  // the positions of those with no star, which a lookup finds
+  starred: List<Starred>,
+  wider: List<BitSet>,  // for each in `starred`, the others there that it's narrower than
+}
+
+// Positions in a Matcher's exceptions.
+pub data Found { all: List<Size>, narrowest: List<Size> }
+
+pub fn Matcher.new(take exceptions: List<Route>) -> Matcher {
+  proved require exceptions.all_distinct(exception => exception)
+
+  claim result.exceptions == old exceptions
+
+  spec given = exceptions
+  var plain = Map<Route, Size>(), starred = List<Starred>()
+  for position, exception in take exceptions {
+    if has_star(exception) {
+      starred.push(Starred {
+        position,
+        start: Pattern(exception.start),
+        end: Pattern(exception.end),
+      })
+    } else {
+      plain[exception] = position
+    }
+  }
+
+  wider = starred.map(one => wider_than(one, starred))
+  Matcher { exceptions: proof_only(given), plain, starred, wider }
+}
+
+fn wider_than(one: Starred, starred: [Starred]) -> BitSet {
+  BitSet.of(
+    accepting(starred, one.start.text, one.end.text)
+      .filter(at => not one.accepts(starred[at].start.text, starred[at].end.text))
+  )
+}
+
+// The indexes of those that match this path.
+fn accepting(starred: [Starred], start: Str, end: Str) -> List<Size> {
+  var indexes = List<Size>()
+  for at, exception in starred {
+    if exception.accepts(start, end) { indexes.push(at) }
+  }
+
+  indexes
+}
+
+pub fn Matcher.find(self, route: Route) -> Found {
+  hits = accepting(@starred, route.start, route.end)
+  var all = hits.map(at => @starred[at].position)
+
+  // One that spells out the whole path is narrower than any with a star.
+  if @plain.get(route) is some(position) {
+    all.push(position)
+    return Found { all, narrowest: [position] }
+  }
+
+  var dropped = BitSet()
+  for at in hits { dropped.add_all(@wider[at]) }
+  Found { all, narrowest: hits.filter(at => not dropped.has(at)).map(at => @starred[at].position) }
+}
