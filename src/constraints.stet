@@ -1,10 +1,30 @@
 // The clocks and multicycle exceptions of a design.
 
+import ./matcher { is_narrowest }
 import ./timing { Cycles, Period, Route }
 
 pub type Constraints {
   pub readonly periods: Map<Text, Period>,
   pub readonly multicycles: Map<Route, Cycles>,
+}
+
+// Whether this is one of the narrowest multicycles that match the path.
+pub spec fn Constraints.decides(self, exception: Route, route: Route) -> Bool {
+  @multicycles.has(exception) and is_narrowest(@multicycles.keys(), exception, route)
+}
+
+// Whether the multicycles that decide this path have different counts.
+pub spec fn Constraints.disagree_on(self, route: Route) -> Bool {
+  any one, cycles in @multicycles {
+    any other, other_cycles in @multicycles {
+      @decides(one, route) and @decides(other, route) and cycles != other_cycles
+    }
+  }
+}
+
+// The count that moves this path's edges, unless its multicycles disagree.
+pub spec fn Constraints.cycles_for(self, route: Route) -> Cycles? {
+  @multicycles.get(try @multicycles.keys().first_where(exception => @decides(exception, route)))
 }
 
 // A definition may be repeated, but not changed: which one was meant decides what passes.

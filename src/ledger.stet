@@ -3,15 +3,17 @@
 import maps
 import ./constraints { Constraints }
 import ./domain { Domain }
-import ./timing { Check, Route }
+import ./matcher { covers }
+import ./reach { Reach }
+import ./timing { Check, Cycles, Route }
 import ./totals { Totals, gained }
 
 // The constraints are fixed from the start, so no exception can come too late for its checks.
 pub type Ledger {
   pub readonly constraints: Constraints,
   pub readonly totals: Totals,
-  pub readonly domains: Map<Text, Domain>,      // by clock, for the clocks that have a check
-  applied: Set<Route>,                          // the exceptions that a check has matched
+  pub readonly domains: Map<Text, Domain>,  // by clock, for the clocks that have a check
+  multicycles: Reach,
   pub readonly checks: ProofOnly<List<Check>>,  // every check that was added
 }
   // The design, each clock and each endpoint have the totals of their own checks, and no others.
@@ -28,11 +30,12 @@ pub type Ledger {
     )
   }
 
-  // An exception is applied by the checks on its path, and only a defined clock has checks.
-  claim every route, _ in @constraints.multicycles {
-    @applied.has(route) == @checks.any(check => check.route == route)
-  }
+  // Each exception's reach is counted over all the checks.
+  claim @multicycles.matcher.exceptions == @constraints.multicycles.keys()
+  claim @multicycles.checks == @checks
 
+  // Only a defined clock has checks, and no check's multicycles disagree.
+  claim every check in @checks { not @constraints.disagree_on(check.route) }
   claim every check in @checks { @constraints.periods.has(check.clock) }
   claim every clock, _ in @domains { @constraints.periods.has(clock) }
 
@@ -48,7 +51,7 @@ pub type Ledger {
 // A ledger has no check whose clock is undefined.
 pub spec fn slack_under(constraints: Constraints, check: Check) -> Int {
   period = constraints.periods.get(check.clock) else return 0
-  check.slack(period, constraints.multicycles.get(check.route))
+  check.slack(period, constraints.cycles_for(check.route))
 }
 
 // Whether these are the totals of just these checks.
@@ -60,8 +63,11 @@ pub spec fn tallies(totals: Totals, checks: [Check], constraints: Constraints) -
       == checks.filter(check => check.kind is :hold).map(check => slack_under(constraints, check))
 }
 
+pub data Multicycle { route: Route, cycles: Cycles }
+
 pub type Refusal =
   | unknown_clock
+  | disagreement(one: Multicycle, other: Multicycle)  // two of the check's narrowest multicycles
   | too_large  // the check's slack, or the design's total with it, doesn't fit in an Int
 
 pub fn Ledger.new(take constraints: Constraints) -> Ledger {
@@ -69,7 +75,8 @@ pub fn Ledger.new(take constraints: Constraints) -> Ledger {
   claim result.checks.is_empty()
   claim result.domains.is_empty() and result.totals.both.checks == 0
 
-  Ledger { constraints, totals: Totals(), domains: Map(), applied: Set(), checks: proof_only([]) }
+  multicycles = Reach(constraints.multicycles.keys())
+  Ledger { constraints, totals: Totals(), domains: Map(), multicycles, checks: proof_only([]) }
 }
 
 pub fn Ledger.clock(self, name: Text) -> Totals { @domains.get(name)?.totals else Totals() }
@@ -83,10 +90,11 @@ pub fn Ledger.endpoint(self, clock: Text, name: Text) -> Totals {
 // Counts a check for its endpoint, its clock and the design, and returns its slack.
 pub fn Ledger.add(edit self, check: Check) -> ignorable Int fails Refusal {
   spec before = old self
-  spec cycles = before.constraints.multicycles.get(check.route)
+  spec cycles = before.constraints.cycles_for(check.route)
 
   claim match before.constraints.periods.get(check.clock) {
     none => fails :unknown_clock
+    some(_) if before.constraints.disagree_on(check.route) => fails :disagreement(_, _)
     some(period) => {
       exact = check.slack(period, cycles)
       fits = exact <= Int.max_value() and before.totals.both.total + exact >= Int.min_value()
@@ -121,13 +129,14 @@ pub fn Ledger.add(edit self, check: Check) -> ignorable Int fails Refusal {
   }
 
   period = @constraints.periods.get(check.clock) else fail :unknown_clock
-  multicycle = @constraints.multicycles.get(check.route)
-  slack = Int.of(check.slack(period, multicycle)) else fail :too_large
+  multicycles = @multicycles.matcher.find(check.route)
+  agreed = agreed_cycles(@constraints.multicycles, multicycles.narrowest)
+  slack = Int.of(check.slack(period, agreed)) else fail :too_large
 
   // No total is further from zero than the design's, so the others have room too.
   if not @totals.both.has_room_for(slack) { fail :too_large }
 
-  if multicycle is not none { @applied.add(check.route) }
+  @multicycles.add(check, multicycles)
   edit domain = @domains.get_or_insert(check.clock, Domain())
   prove @totals.both.total <= domain.totals.both.total
   prove domain.totals.both.has_room_for(slack)
@@ -135,6 +144,20 @@ pub fn Ledger.add(edit self, check: Check) -> ignorable Int fails Refusal {
   @totals.add(check.kind, slack)
   @checks = proof_only(@checks + [check])
   slack
+}
+
+// The count that the multicycles at these positions share, or none if there are none.
+fn agreed_cycles(multicycles: Map<Route, Cycles>, positions: [Size]) -> Cycles? fails Refusal {
+  cycles = multicycles.value_at(try positions.first())
+  if positions.all(at => multicycles.value_at(at) == cycles) { return cycles }
+
+  // They're sorted so that the same two are named whatever order they were defined in.
+  rivals = positions
+    .map(at => Multicycle { route: multicycles.key_at(at), cycles: multicycles.value_at(at) })
+    .sorted_by(rival => rival.route)
+  other =
+    rivals.first_where(rival => rival.cycles != rivals[0].cycles) else panic("two counts differ")
+  fail :disagreement(rivals[0], other)
 }
 
 // A run with no checks has shown nothing, so it doesn't meet timing.
@@ -149,7 +172,7 @@ pub fn Ledger.meets_timing(self) -> Bool {
 
 pub spec fn every_exception_matches(ledger: Ledger) -> Bool {
   every route, _ in ledger.constraints.multicycles {
-    any check in ledger.checks { check.route == route }
+    any check in ledger.checks { covers(route, check.route) }
   }
 }
 
@@ -157,10 +180,11 @@ pub spec fn every_exception_matches(ledger: Ledger) -> Bool {
 pub fn Ledger.unused_exceptions(self) -> List<Route> {
   claim every route: Route {
     result.has(route)
-      == (@constraints.multicycles.has(route) and not @checks.any(check => check.route == route))
+      == (@constraints.multicycles.has(route)
+        and not @checks.any(check => covers(route, check.route)))
   }
 
   claim result.is_empty() == every_exception_matches(self)
 
-  @constraints.multicycles.keys().filter(route => not @applied.has(route))
+  @multicycles.unmatched(@constraints.multicycles.keys())
 }

@@ -60,3 +60,39 @@ test "an exception is unused until a check matches it" {
   ledger.add(check_of(:hold, "core", "a", "z", 0, 0))
   expect ledger.unused_exceptions().is_empty()
 }
+
+// One clock of 100 ps, and multicycles that are given as a start, an end and a count.
+fn ledger_with(multicycles: [(Str, Str, Cycles)]) -> Ledger {
+  var constraints = Constraints()
+  constraints.add_clock("c", 100)
+  for (start, end, cycles) in multicycles {
+    constraints.add_multicycle(Route { start, end }, cycles)
+  }
+
+  Ledger(constraints)
+}
+
+test "the narrowest multicycles move a check once, whether their count is larger or smaller" {
+  var ledger =
+    ledger_with([("alu/*", "*", 4), ("alu/div*", "q", 8), ("alu/div1", "q", 1), ("*", "r", 4)])
+  expect ledger.add(check_of(:setup, "c", "alu/div0", "q", 0, 0)) == 800
+  expect ledger.add(check_of(:hold, "c", "alu/div0", "q", 0, 0)) == -700
+  expect ledger.add(check_of(:setup, "c", "alu/div1", "q", 0, 0)) == 100
+  expect ledger.add(check_of(:setup, "c", "alu/div1", "r", 0, 0)) == 400
+  expect ledger.add(check_of(:setup, "c", "io", "q", 0, 0)) == 0
+}
+
+test "multicycles that disagree refuse only a check that both decide" {
+  var ledger = ledger_with([("a*", "*", 2), ("*", "q", 3), ("a1", "q", 5)])
+  expect ledger.add(check_of(:setup, "c", "a", "q", 0, 0)) fails :disagreement(_, _)
+  expect ledger.totals.both.checks == 0 and ledger.unused_exceptions().size == 3
+  expect ledger.add(check_of(:setup, "c", "a", "z", 0, 0)) == 200
+  expect ledger.add(check_of(:setup, "c", "b", "q", 0, 0)) == 300
+  expect ledger.add(check_of(:setup, "c", "a1", "q", 0, 0)) == 500
+}
+
+test "a multicycle is matched even by a check that it doesn't decide" {
+  var ledger = ledger_with([("*", "*", 2), ("a*", "q", 3), ("b*", "q", 3)])
+  ledger.add(check_of(:setup, "c", "a", "q", 0, 0))
+  expect ledger.unused_exceptions() == [Route { start: "b*", end: "q" }]
+}

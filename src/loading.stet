@@ -2,7 +2,7 @@
 
 import system
 import ./constraints { Conflict, Constraints }
-import ./ledger { Ledger, Refusal, slack_under }
+import ./ledger { Ledger, Multicycle, Refusal, slack_under }
 import ./statements { CheckCount, Malformed, Statement, Words, spells, words_of }
 import ./timing { Check, Cycles, Period, Route }
 
@@ -23,13 +23,20 @@ pub type Problem =
 pub data LoadError { source: Text, line: Int, problem: Problem }
 
 table Problem.message(self) -> LogLine {
-  :malformed(malformed)       => malformed.message
-  :conflict(:period(earlier)) => "this clock already has a period of {earlier}"
-  :conflict(:cycles(earlier)) => "this path already has a cycle count of {earlier}"
-  :refused(:unknown_clock)    => "this check's clock isn't defined"
-  :refused(:too_large)        => "this check's slack, or the total with it, doesn't fit in 64 bits"
-  :unfinished_line            => "this line may have been cut short, as it doesn't end in LF or CR LF"
-  :wrong_count(stated, found) => "this line's count of checks is {stated}, but the run has {found}"
+  :malformed(malformed)               => malformed.message
+  :conflict(:period(earlier))         => "this clock already has a period of {earlier}"
+  :conflict(:cycles(earlier))         => "this path already has a cycle count of {earlier}"
+  :refused(:unknown_clock)            => "this check's clock isn't defined"
+  :refused(:disagreement(one, other)) => "this check's multicycles disagree: {shown(one)} and {shown(other)}"
+  :refused(:too_large)                => "this check's slack, or the total with it, doesn't fit in 64 bits"
+  :unfinished_line                    => "this line may have been cut short, as it doesn't end in LF or CR LF"
+  :wrong_count(stated, found)         => "this line's count of checks is {stated}, but the run has {found}"
+}
+
+fn shown(multicycle: Multicycle) -> LogLine {
+  system.unquoted_line(
+    "multicycle {multicycle.route.start} {multicycle.route.end} {multicycle.cycles}"
+  )
 }
 
 pub LoadError is Shown {

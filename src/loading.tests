@@ -32,6 +32,24 @@ test "an error names its source and line" {
     == "bad:1: this check's slack, or the total with it, doesn't fit in 64 bits"
 }
 
+test "a disagreement names its check and the same two multicycles, whatever their order" {
+  rules: List<Text> = [
+    "multicycle x* * 2\n",
+    "multicycle * q 3\n",
+    "multicycle * *r* 9\n",
+    "multicycle *y * 3\n",
+  ]
+  for ordered in [rules, rules.reversed()] {
+    expect error_of("hold core xy q 1 1\n{ordered.join("")}")
+      == "bad:1: this check's multicycles disagree: multicycle * q 3 and multicycle x* * 2"
+  }
+}
+
+test "a pattern can't be given two counts, even if it matches no check" {
+  expect error_of("multicycle x* * 2\nmulticycle x* * 3")
+    == "bad:2: this path already has a cycle count of 2"
+}
+
 test "a count may be repeated, but not changed" {
   check = "hold core a b 1 1\n"
   expect error_of("checks 2\n{check}{check}checks 2\n") == "no error"

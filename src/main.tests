@@ -323,6 +323,28 @@ test "--strict shows a long name whole, and sends no escape codes to the termina
   })
 }
 
+test "a check whose narrowest multicycles disagree is refused" with scenarios {
+  with_tool(() => {
+    write_file("design.txt", "clock c 100\nmulticycle a * 2\nmulticycle * long_name_q 3\n")
+    write_file("run.txt", "setup c a z 0 0\nsetup c a long_name_q 0 0\n")
+    expect run_command("design.txt run.txt") == refusal(
+      "run.txt:2: this check's multicycles disagree: multicycle * long_name_q 3 and multicycle a * 2"
+    )
+  })
+}
+
+test "a disagreement shows long names whole, and sends no escape codes" with scenarios {
+  with_tool(() => {
+    long = "top/u1".repeat(5000)
+    result = run_command(
+      "",
+      input: "clock c 1\nmulticycle * {long} 2\nmulticycle x\u{1b}[31my * 3\nhold c x\u{1b}[31my {long} 0 0\n",
+    )
+    expect result.exit_code == 2 and result.stdout == "" and not result.stderr.has('\u{1b}')
+    expect result.stderr.contains(" * {long} 2 and ") and result.stderr.ends_with("y * 3\n")
+  })
+}
+
 test "the help covers the count and --strict" with scenarios {
   with_tool(() => {
     help = run_command("--help").stdout

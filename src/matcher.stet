@@ -40,6 +40,18 @@ pub type Matcher {
 // Positions in a Matcher's exceptions.
 pub data Found { all: List<Size>, narrowest: List<Size> }
 
+// Whether these positions are just those of the exceptions that match this path, each once.
+pub spec fn Found.is_for(self, exceptions: [Route], route: Route) -> Bool {
+  @all.all_distinct(at => at)
+    and @narrowest.all_distinct(at => at)
+    and (every at in @all { at < exceptions.size })
+    and (every at in @narrowest { at < exceptions.size })
+    and every at, exception in exceptions {
+      @all.has(at) == covers(exception, route)
+        and @narrowest.has(at) == is_narrowest(exceptions, exception, route)
+    }
+}
+
 pub fn Matcher.new(take exceptions: List<Route>) -> Matcher {
   proved require exceptions.all_distinct(exception => exception)
 
@@ -81,6 +93,8 @@ fn accepting(starred: [Starred], start: Str, end: Str) -> List<Size> {
 }
 
 pub fn Matcher.find(self, route: Route) -> Found {
+  claim result.is_for(@exceptions, route)
+
   hits = accepting(@starred, route.start, route.end)
   var all = hits.map(at => @starred[at].position)
 

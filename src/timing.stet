@@ -5,8 +5,11 @@ pub type Kind = setup | hold
 pub type Period = Int where it >= 1
 pub type Cycles = Int where it >= 1
 
-// A path through the design, by the names of its start point and its endpoint.
+// A path through the design, by the names of its start point and its endpoint. In an exception
+// they're patterns.
 pub data Route { start: Text, end: Text }
+
+pub Route is Ordered
 
 // One check of a timing run. `clock` captures the data, and `required` is the time before any
 // multicycle exception is applied.
