@@ -1,11 +1,16 @@
-// The clocks and multicycle exceptions of a design.
+// The clocks and exceptions of a design, and the rules for which exceptions apply to a path.
 
-import ./matcher { is_narrowest }
+import ./matcher { covers, is_narrowest }
 import ./timing { Cycles, Period, Route }
 
 pub type Constraints {
   pub readonly periods: Map<Text, Period>,
   pub readonly multicycles: Map<Route, Cycles>,
+  pub readonly false_paths: Set<Route>,
+}
+
+pub spec fn Constraints.waives(self, route: Route) -> Bool {
+  any exception in @false_paths { covers(exception, route) }
 }
 
 // Whether this is one of the narrowest multicycles that match the path.
@@ -30,7 +35,9 @@ pub spec fn Constraints.cycles_for(self, route: Route) -> Cycles? {
 // A definition may be repeated, but not changed: which one was meant decides what passes.
 pub type Conflict = period(earlier: Period) | cycles(earlier: Cycles)
 
-pub fn Constraints.new() -> Constraints { Constraints { periods: Map(), multicycles: Map() } }
+pub fn Constraints.new() -> Constraints {
+  Constraints { periods: Map(), multicycles: Map(), false_paths: Set() }
+}
 
 pub fn Constraints.add_clock(edit self, name: Text, period: Period) {
   claim fails == ((old @periods).get(name) is some(earlier) and earlier != period)
@@ -39,7 +46,7 @@ pub fn Constraints.add_clock(edit self, name: Text, period: Period) {
     other == name or @periods.get(other) == (old @periods).get(other)
   }
 
-  claim identical(@multicycles, old @multicycles)
+  claim identical(@multicycles, old @multicycles) and identical(@false_paths, old @false_paths)
 
   if @periods.get(name) is some(earlier) and earlier != period { fail Conflict.period(earlier) }
   @periods[name] = period
@@ -52,11 +59,21 @@ pub fn Constraints.add_multicycle(edit self, route: Route, cycles: Cycles) {
     other == route or @multicycles.get(other) == (old @multicycles).get(other)
   }
 
-  claim identical(@periods, old @periods)
+  claim identical(@periods, old @periods) and identical(@false_paths, old @false_paths)
 
   if @multicycles.get(route) is some(earlier) and earlier != cycles {
     fail Conflict.cycles(earlier)
   }
 
   @multicycles[route] = cycles
+}
+
+pub fn Constraints.add_false_path(edit self, route: Route) {
+  claim every other: Route {
+    @false_paths.has(other) == (other == route or (old @false_paths).has(other))
+  }
+
+  claim identical(@periods, old @periods) and identical(@multicycles, old @multicycles)
+
+  @false_paths.add(route)
 }

@@ -13,29 +13,40 @@ pub type Ledger {
   pub readonly constraints: Constraints,
   pub readonly totals: Totals,
   pub readonly domains: Map<Text, Domain>,  // by clock, for the clocks that have a check
+  pub readonly waived: Size,                // how many checks a false path has matched
   multicycles: Reach,
+  false_paths: Reach,
   pub readonly checks: ProofOnly<List<Check>>,  // every check that was added
+  pub readonly timed: ProofOnly<List<Check>>,   // those that weren't waived
 }
-  // The design, each clock and each endpoint have the totals of their own checks, and no others.
-  claim tallies(@totals, @checks, @constraints)
+  // Each check is timed or waived, once, and it's waived exactly when a false path matches it.
+  claim @timed == @checks.filter(check => not @constraints.waives(check.route))
+  claim @waived == @checks.count(check => @constraints.waives(check.route))
+  claim @totals.both.checks + @waived == @checks.size
+
+  // The design, each clock and each endpoint have the totals of their own timed checks, and no
+  // others.
+  claim tallies(@totals, @timed, @constraints)
   claim every clock: Text {
-    tallies(@clock(clock), @checks.filter(check => check.clock == clock), @constraints)
+    tallies(@clock(clock), @timed.filter(check => check.clock == clock), @constraints)
   }
 
   claim every clock: Text, end: Text {
     tallies(
       @endpoint(clock, end),
-      @checks.filter(check => check.clock == clock and check.route.end == end),
+      @timed.filter(check => check.clock == clock and check.route.end == end),
       @constraints,
     )
   }
 
   // Each exception's reach is counted over all the checks.
   claim @multicycles.matcher.exceptions == @constraints.multicycles.keys()
-  claim @multicycles.checks == @checks
+  claim @multicycles.checks == @checks and @multicycles.timed == @timed
+  claim @false_paths.matcher.exceptions == @constraints.false_paths.keys()
+  claim @false_paths.checks == @checks
 
-  // Only a defined clock has checks, and no check's multicycles disagree.
-  claim every check in @checks { not @constraints.disagree_on(check.route) }
+  // Only a defined clock has checks, and no timed check's multicycles disagree.
+  claim every check in @timed { not @constraints.disagree_on(check.route) }
   claim every check in @checks { @constraints.periods.has(check.clock) }
   claim every clock, _ in @domains { @constraints.periods.has(clock) }
 
@@ -76,7 +87,17 @@ pub fn Ledger.new(take constraints: Constraints) -> Ledger {
   claim result.domains.is_empty() and result.totals.both.checks == 0
 
   multicycles = Reach(constraints.multicycles.keys())
-  Ledger { constraints, totals: Totals(), domains: Map(), multicycles, checks: proof_only([]) }
+  false_paths = Reach(constraints.false_paths.keys())
+  Ledger {
+    constraints,
+    totals: Totals(),
+    domains: Map(),
+    waived: 0,
+    multicycles,
+    false_paths,
+    checks: proof_only([]),
+    timed: proof_only([]),
+  }
 }
 
 pub fn Ledger.clock(self, name: Text) -> Totals { @domains.get(name)?.totals else Totals() }
@@ -87,34 +108,40 @@ pub fn Ledger.endpoint(self, clock: Text, name: Text) -> Totals {
   domain.endpoint(name)
 }
 
-// Counts a check for its endpoint, its clock and the design, and returns its slack.
-pub fn Ledger.add(edit self, check: Check) -> ignorable Int fails Refusal {
+// Counts a check for its endpoint, its clock and the design, and returns its slack. If a false path
+// matches it, counts it as waived and returns none.
+pub fn Ledger.add(edit self, check: Check) -> ignorable Int? fails Refusal {
   spec before = old self
   spec cycles = before.constraints.cycles_for(check.route)
 
   claim match before.constraints.periods.get(check.clock) {
     none => fails :unknown_clock
+    some(_) if before.constraints.waives(check.route) => succeeds and result is none
     some(_) if before.constraints.disagree_on(check.route) => fails :disagreement(_, _)
     some(period) => {
       exact = check.slack(period, cycles)
       fits = exact <= Int.max_value() and before.totals.both.total + exact >= Int.min_value()
-      if fits { succeeds and result == exact } else { fails :too_large }
+      if fits { succeeds and result is some(slack) and slack == exact } else { fails :too_large }
     }
   }
 
   claim if fails { identical(self, before) } else { @checks == before.checks + [check] }
   claim identical(@constraints, before.constraints)
-  claim if succeeds { gained(before.totals, @totals, check.kind, result) }
-  claim if succeeds {
-    gained(before.clock(check.clock), @clock(check.clock), check.kind, result)
+  claim if succeeds and result is none {
+    identical(@totals, before.totals) and identical(@domains, before.domains)
   }
 
-  claim if succeeds {
+  claim if succeeds and result is some(slack) { gained(before.totals, @totals, check.kind, slack) }
+  claim if succeeds and result is some(slack) {
+    gained(before.clock(check.clock), @clock(check.clock), check.kind, slack)
+  }
+
+  claim if succeeds and result is some(slack) {
     gained(
       before.endpoint(check.clock, check.route.end),
       @endpoint(check.clock, check.route.end),
       check.kind,
-      result,
+      slack,
     )
   }
 
@@ -130,19 +157,30 @@ pub fn Ledger.add(edit self, check: Check) -> ignorable Int fails Refusal {
 
   period = @constraints.periods.get(check.clock) else fail :unknown_clock
   multicycles = @multicycles.matcher.find(check.route)
+  false_paths = @false_paths.matcher.find(check.route)
+  if not false_paths.all.is_empty() {
+    @multicycles.add(check, multicycles, is_timed: false)
+    @false_paths.add(check, false_paths, is_timed: false)
+    @waived += 1
+    @checks = proof_only(@checks + [check])
+    return none
+  }
+
   agreed = agreed_cycles(@constraints.multicycles, multicycles.narrowest)
   slack = Int.of(check.slack(period, agreed)) else fail :too_large
 
   // No total is further from zero than the design's, so the others have room too.
   if not @totals.both.has_room_for(slack) { fail :too_large }
 
-  @multicycles.add(check, multicycles)
+  @multicycles.add(check, multicycles, is_timed: true)
+  @false_paths.add(check, false_paths, is_timed: true)
   edit domain = @domains.get_or_insert(check.clock, Domain())
   prove @totals.both.total <= domain.totals.both.total
   prove domain.totals.both.has_room_for(slack)
   domain.add(check.route.end, check.kind, slack)
   @totals.add(check.kind, slack)
   @checks = proof_only(@checks + [check])
+  @timed = proof_only(@timed + [check])
   slack
 }
 
@@ -160,31 +198,44 @@ fn agreed_cycles(multicycles: Map<Route, Cycles>, positions: [Size]) -> Cycles? 
   fail :disagreement(rivals[0], other)
 }
 
-// A run with no checks has shown nothing, so it doesn't meet timing.
+// A run with no timed checks has shown nothing, so it doesn't meet timing.
 pub fn Ledger.meets_timing(self) -> Bool {
   claim result
     == (@totals.both.slacks.size > 0 and every slack in @totals.both.slacks { slack >= 0 })
   claim result
-    == (@checks.size > 0 and every check in @checks { slack_under(@constraints, check) >= 0 })
+    == (@timed.size > 0 and every check in @timed { slack_under(@constraints, check) >= 0 })
 
   @totals.both.checks > 0 and @totals.both.failing == 0
 }
 
 pub spec fn every_exception_matches(ledger: Ledger) -> Bool {
-  every route, _ in ledger.constraints.multicycles {
-    any check in ledger.checks { covers(route, check.route) }
-  }
+  (every route, _ in ledger.constraints.multicycles { ledger.has_match(route) })
+    and every route in ledger.constraints.false_paths { ledger.has_match(route) }
 }
 
+// Whether this exception matches a check, whether that's timed or waived.
+pub spec fn Ledger.has_match(self, exception: Route) -> Bool {
+  @checks.any(check => covers(exception, check.route))
+}
+
+pub data Unused { multicycles: List<Route>, false_paths: List<Route> }
+
+pub fn Unused.is_empty(self) -> Bool { @multicycles.is_empty() and @false_paths.is_empty() }
+
 // The exceptions that no check has matched, which may be misspelled.
-pub fn Ledger.unused_exceptions(self) -> List<Route> {
+pub fn Ledger.unused_exceptions(self) -> Unused {
   claim every route: Route {
-    result.has(route)
-      == (@constraints.multicycles.has(route)
-        and not @checks.any(check => covers(route, check.route)))
+    result.multicycles.has(route) == (@constraints.multicycles.has(route) and not @has_match(route))
+  }
+
+  claim every route: Route {
+    result.false_paths.has(route) == (@constraints.false_paths.has(route) and not @has_match(route))
   }
 
   claim result.is_empty() == every_exception_matches(self)
 
-  @multicycles.unmatched(@constraints.multicycles.keys())
+  Unused {
+    multicycles: @multicycles.unmatched(@constraints.multicycles.keys()),
+    false_paths: @false_paths.unmatched(@constraints.false_paths.keys()),
+  }
 }

@@ -50,25 +50,26 @@ test "a check that can't be counted is refused" {
   expect ledger.add(check_of(:setup, "core", "a", "z", 0, most)) fails :too_large
   ledger.add(check_of(:setup, "core", "b", "z", most, 0))
   expect ledger.add(check_of(:setup, "io", "b", "y", 2, 0)) fails :too_large
-  expect ledger.totals.both.checks == 1 and ledger.unused_exceptions().size == 1
+  expect ledger.totals.both.checks == 1 and ledger.unused_exceptions().multicycles.size == 1
 }
 
 test "an exception is unused until a check matches it" {
   var ledger = empty_ledger()
   ledger.add(check_of(:setup, "core", "a", "y", 0, 0))
-  expect ledger.unused_exceptions() == [Route { start: "a", end: "z" }]
+  expect ledger.unused_exceptions().multicycles == [Route { start: "a", end: "z" }]
   ledger.add(check_of(:hold, "core", "a", "z", 0, 0))
   expect ledger.unused_exceptions().is_empty()
 }
 
 // One clock of 100 ps, and multicycles that are given as a start, an end and a count.
-fn ledger_with(multicycles: [(Str, Str, Cycles)]) -> Ledger {
+fn ledger_with(multicycles: [(Str, Str, Cycles)], false_paths: [(Str, Str)] = []) -> Ledger {
   var constraints = Constraints()
   constraints.add_clock("c", 100)
   for (start, end, cycles) in multicycles {
     constraints.add_multicycle(Route { start, end }, cycles)
   }
 
+  for (start, end) in false_paths { constraints.add_false_path(Route { start, end }) }
   Ledger(constraints)
 }
 
@@ -85,7 +86,7 @@ test "the narrowest multicycles move a check once, whether their count is larger
 test "multicycles that disagree refuse only a check that both decide" {
   var ledger = ledger_with([("a*", "*", 2), ("*", "q", 3), ("a1", "q", 5)])
   expect ledger.add(check_of(:setup, "c", "a", "q", 0, 0)) fails :disagreement(_, _)
-  expect ledger.totals.both.checks == 0 and ledger.unused_exceptions().size == 3
+  expect ledger.totals.both.checks == 0 and ledger.unused_exceptions().multicycles.size == 3
   expect ledger.add(check_of(:setup, "c", "a", "z", 0, 0)) == 200
   expect ledger.add(check_of(:setup, "c", "b", "q", 0, 0)) == 300
   expect ledger.add(check_of(:setup, "c", "a1", "q", 0, 0)) == 500
@@ -94,5 +95,23 @@ test "multicycles that disagree refuse only a check that both decide" {
 test "a multicycle is matched even by a check that it doesn't decide" {
   var ledger = ledger_with([("*", "*", 2), ("a*", "q", 3), ("b*", "q", 3)])
   ledger.add(check_of(:setup, "c", "a", "q", 0, 0))
-  expect ledger.unused_exceptions() == [Route { start: "b*", end: "q" }]
+  expect ledger.unused_exceptions().multicycles == [Route { start: "b*", end: "q" }]
+}
+
+test "a false path waives a check once, whatever else matches it" {
+  var ledger = ledger_with([("a", "*", 2), ("*", "q", 3), ("a", "z", 4)], [("a", "*"), ("a", "q")])
+  expect ledger.add(check_of(:setup, "c", "a", "q", 500, 0)) is none
+  expect ledger.add(check_of(:hold, "c", "a", "z", Int.min_value(), Int.max_value())) is none
+  expect ledger.waived == 2 and ledger.totals.both.checks == 0 and ledger.domains.is_empty()
+  expect ledger.unused_exceptions().is_empty()
+}
+
+test "a waived check needs its clock, and doesn't meet timing by itself" {
+  var ledger = ledger_with([], [("a*", "*"), ("x", "q")])
+  expect ledger.add(check_of(:setup, "nope", "x", "q", 0, 0)) fails :unknown_clock
+  ledger.add(check_of(:setup, "c", "a", "q", 1, 0))
+  expect ledger.waived == 1 and not ledger.meets_timing()
+  ledger.add(check_of(:setup, "c", "b", "q", 0, 0))
+  expect ledger.meets_timing()
+  expect ledger.unused_exceptions().false_paths == [Route { start: "x", end: "q" }]
 }

@@ -57,7 +57,11 @@ pub spec fn all_lines(sources: [Source]) -> List<Words> {
 
 // Any line that has words and isn't a count or a definition, so that no line falls between them.
 pub spec fn is_check(words: Words) -> Bool {
-  words.size > 0 and words[0] != "checks" and words[0] != "clock" and words[0] != "multicycle"
+  words.size > 0
+    and words[0] != "checks"
+    and words[0] != "clock"
+    and words[0] != "multicycle"
+    and words[0] != "falsepath"
 }
 
 // Whether these lines have just these checks, in this order.
@@ -73,9 +77,12 @@ pub spec fn has_constraints(lines: [Words], constraints: Constraints) -> Bool {
     (constraints.periods.get(name) == period)
       == any words in lines { spells(words, :clock(name, period)) }
   })
-    and every route: Route, cycles: Cycles {
+    and (every route: Route, cycles: Cycles {
       (constraints.multicycles.get(route) == cycles)
         == any words in lines { spells(words, :multicycle(route, cycles)) }
+    })
+    and every route: Route {
+      constraints.false_paths.has(route) == any words in lines { spells(words, :false_path(route)) }
     }
 }
 
@@ -103,11 +110,13 @@ pub spec fn are_understood(lines: [Words]) -> Bool {
   }
 }
 
-// Whether every check on these lines passes.
+// Whether every check on these lines passes, unless a false path waives it.
 pub spec fn all_pass(lines: [Words], constraints: Constraints) -> Bool {
   every words in lines {
     every check: Check {
-      if spells(words, :check(check)) { slack_under(constraints, check) >= 0 }
+      if spells(words, :check(check)) {
+        constraints.waives(check.route) or slack_under(constraints, check) >= 0
+      }
     }
   }
 }
@@ -126,7 +135,7 @@ pub fn load(sources: [Source]) -> Ledger fails LoadError {
     }
   }
 
-  // A design never passes while a check on any line of any source fails.
+  // A design never passes while a timed check on any line of any source fails.
   claim if succeeds and result.meets_timing() {
     every source in sources { all_pass(lines_of(source), result.constraints) }
   }
@@ -147,8 +156,7 @@ pub fn load(sources: [Source]) -> Ledger fails LoadError {
     }
   }
 
-  require_count(counts, ledger.totals.both.checks)
-  prove ledger.totals.both.checks == ledger.checks.size
+  require_count(counts, ledger.totals.both.checks + ledger.waived)
   prove every count: CheckCount {
     if states_count(all_lines(sources), count) {
       not counts.is_empty() and count == ledger.checks.size
@@ -256,12 +264,20 @@ fn define(edit constraints: Constraints, line: [u8]) -> CheckCount? fails Proble
     }
   }
 
+  claim if succeeds {
+    every route: Route {
+      constraints.false_paths.has(route)
+        == ((old constraints).false_paths.has(route) or spells(words_of(line), :false_path(route)))
+    }
+  }
+
   match parse(line) {
     some(:count(count)) => return count
     some(:clock(name, period)) => constraints.add_clock(name, period) catch e { fail :conflict(e) }
     some(:multicycle(route, cycles)) => constraints.add_multicycle(route, cycles) catch e {
       fail :conflict(e)
     }
+    some(:false_path(route)) => constraints.add_false_path(route)
     some(:check(_)) | none => {}
   }
 

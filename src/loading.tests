@@ -59,6 +59,12 @@ test "a count may be repeated, but not changed" {
     == "bad:1: this line's count of checks is 1, but the run has 2"
 }
 
+test "a waived check counts toward a run's count, and a false path doesn't" {
+  run = "falsepath a *\nhold core a b 1 1\nhold core b b 1 1\n"
+  expect error_of("checks 2\n{run}") == "no error"
+  expect error_of("checks 1\n{run}") == "bad:1: this line's count of checks is 1, but the run has 2"
+}
+
 test "a run that states its count and has no checks is refused" {
   expect error_of("checks 1\n") == "bad:1: this line's count of checks is 1, but the run has 0"
 }

@@ -345,6 +345,23 @@ test "a disagreement shows long names whole, and sends no escape codes" with sce
   })
 }
 
+test "with --strict, a misspelled false path is refused, after the multicycles" with scenarios {
+  with_tool(() => {
+    input = "clock c 100\nfalsepath snyc/* *\nsetup c sync/a z 0 50\n"
+    unmatched = "no check matches the false path from snyc/* to *"
+    expect run_command("--strict", input: input) == refusal(unmatched)
+    expect run_command("--strict", input: "{input}multicycle z* * 2\n")
+      == refusal("no check matches the multicycle exception from z* to *\nslack: {unmatched}")
+  })
+}
+
+test "a waived check's clock must be defined" with scenarios {
+  with_tool(() => {
+    write_file("run.txt", "clock c 100\nfalsepath a *\nsetup c b z 0 50\nsetup nope a z 0 50\n")
+    expect run_command("run.txt") == refusal("run.txt:4: this check's clock isn't defined")
+  })
+}
+
 test "the help covers the count and --strict" with scenarios {
   with_tool(() => {
     help = run_command("--help").stdout

@@ -4,6 +4,7 @@ import printf
 import unicode
 import ./ledger { Ledger }
 import ./ranking { Violator }
+import ./timing { Route }
 import ./totals { Tally, Totals }
 
 // Whether these cells read as this tally's numbers.
@@ -141,10 +142,16 @@ fn totals_rows(name: Text, totals: Totals) -> List<List<Text>> {
 
 // A message for each exception that no check has matched.
 pub fn unused_exception_messages(ledger: Ledger) -> List<Text> {
-  ledger.unused_exceptions()
+  unused = ledger.unused_exceptions()
+  unmatched_messages("multicycle exception", unused.multicycles)
+    + unmatched_messages("false path", unused.false_paths)
+}
+
+fn unmatched_messages(noun: Str, exceptions: [Route]) -> List<Text> {
+  exceptions
     .map(route => printf.replace_control_chars("{route.start} to {route.end}"))
     .sorted()
-    .map(route => "no check matches the multicycle exception from {route}")
+    .map(route => "no check matches the {noun} from {route}")
 }
 
 fn warnings(ledger: Ledger) -> Text {
@@ -153,14 +160,23 @@ fn warnings(ledger: Ledger) -> Text {
 
 fn verdict(ledger: Ledger, failing_endpoints: Int) -> Text {
   claim result.starts_with(if ledger.meets_timing() { "PASS" } else { "FAIL" })
+  claim ledger.waived == 0 or result.ends_with(", {ledger.waived} waived\n")
 
+  ending = if ledger.waived == 0 { "\n" } else { ", {ledger.waived} waived\n" }
+  outcome(ledger, failing_endpoints) + ending
+}
+
+// The part of the verdict that's about the timed checks.
+fn outcome(ledger: Ledger, failing_endpoints: Int) -> Text {
   all = ledger.totals.both
   checks = counted(all.checks, "check")
-  if ledger.meets_timing() { return "PASS: 0 of {checks} failed\n" }
-  if all.checks == 0 { return "FAIL: there are no checks\n" }
+  if ledger.meets_timing() { return "PASS: 0 of {checks} failed" }
+  if all.checks == 0 {
+    return if ledger.waived == 0 { "FAIL: there are no checks" } else { "FAIL: no check was timed" }
+  }
 
   endpoints = counted(failing_endpoints, "endpoint")
-  "FAIL: {all.failing} of {checks} failed at {endpoints}, WNS {all.worst} ps, TNS {all.total} ps\n"
+  "FAIL: {all.failing} of {checks} failed at {endpoints}, WNS {all.worst} ps, TNS {all.total} ps"
 }
 
 // `with_noun` would group the digits, which no other number in the report does.

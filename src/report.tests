@@ -60,6 +60,16 @@ test "a run with no checks doesn't pass" {
   expect report_of(each("", "clock core 10")).ends_with("\nFAIL: there are no checks\n")
 }
 
+test "the verdict ends with how many checks were waived, if any were" {
+  run = "clock c 100\nfalsepath a *\nfalsepath * z\nsetup c a z 9 0\nhold c a z 0 9\n"
+  expect report_of(run).ends_with("\nFAIL: no check was timed, 2 waived\n")
+  expect report_of("{run}setup c b y 0 0").ends_with("\nPASS: 0 of 1 check failed, 2 waived\n")
+  expect report_of("{run}setup c b y 5 0")
+    .ends_with("\nFAIL: 1 of 1 check failed at 1 endpoint, WNS -5 ps, TNS -5 ps, 2 waived\n")
+  expect report_of("clock c 1\nfalsepath a *\nhold c b y 0 0").ends_with("1 check failed\n")
+  expect report_of("falsepath a *").ends_with("\nFAIL: there are no checks\n")
+}
+
 test "a name can't send escape codes to the terminal" {
   name = "x\u{1b}[2J"
   expect not report_of("clock {name} 1\nmulticycle {name} b 2\nsetup {name} a {name} 1 0")

@@ -9,15 +9,17 @@ pub type Statement =
   | count(CheckCount)
   | clock(name: Text, period: Period)
   | multicycle(Route, Cycles)
+  | false_path(Route)
   | check(Check)
 
 pub table Malformed | message: LogLine {
   not_utf8          | "the line isn't UTF-8"
   carriage_return   | "lines must end in LF or CR LF"
-  unknown_keyword   | "expected checks, clock, multicycle, setup or hold"
+  unknown_keyword   | "expected checks, clock, multicycle, falsepath, setup or hold"
   count_fields      | "expected checks N"
   clock_fields      | "expected clock NAME PERIOD"
   exception_fields  | "expected multicycle START END CYCLES"
+  false_path_fields | "expected falsepath START END"
   check_fields      | "expected setup or hold, then CLOCK START END ARRIVAL REQUIRED"
   bad_count         | "a count of checks must be a whole number, at least 1, that fits in 64 bits"
   bad_period        | "a period must be a whole number of picoseconds, at least 1, that fits in 64 bits"
@@ -46,6 +48,10 @@ pub spec fn spells(words: Words, statement: Statement) -> Bool {
       and words[1] == route.start
       and words[2] == route.end
       and parsed_int(words[3]) == cycles
+    :false_path(route) => words.size == 3
+      and words[0] == "falsepath"
+      and words[1] == route.start
+      and words[2] == route.end
     :check(check) => words.size == 6
       and words[0] == (if check.kind is :setup { "setup" } else { "hold" })
       and words[1] == check.clock
@@ -73,6 +79,7 @@ pub fn parse(line: [u8]) -> Statement? fails Malformed {
   if keyword == "checks" { return parse_count(fields) }
   if keyword == "clock" { return parse_clock(fields) }
   if keyword == "multicycle" { return parse_multicycle(fields) }
+  if keyword == "falsepath" { return parse_false_path(fields) }
   parse_check(Kind.from_name(keyword) else fail :unknown_keyword, fields)
 }
 
@@ -104,6 +111,11 @@ fn parse_clock(fields: [Str]) -> Statement fails Malformed {
 fn parse_multicycle(fields: [Str]) -> Statement fails Malformed {
   [start, end, cycles] = fields else fail :exception_fields
   :multicycle(Route { start, end }, positive(cycles) else fail :bad_cycles)
+}
+
+fn parse_false_path(fields: [Str]) -> Statement fails Malformed {
+  [start, end] = fields else fail :false_path_fields
+  :false_path(Route { start, end })
 }
 
 fn parse_check(kind: Kind, fields: [Str]) -> Statement fails Malformed {

@@ -1,6 +1,7 @@
 expect parse("checks 417") == :count(417)
 expect parse("clock core 1000") == :clock("core", 1000)
 expect parse("multicycle u/a[0] u/b#1 3") == :multicycle(Route { start: "u/a[0]", end: "u/b#1" }, 3)
+expect parse("falsepath cfg[*] *") == :false_path(Route { start: "cfg[*]", end: "*" })
 
 test "a check reads back as it was written" (kind: Kind, arrival: Int, required: Int) {
   route = Route { start: "a", end: "b" }
@@ -19,6 +20,7 @@ test "a line with the wrong fields is refused" {
   expect parse(each("checks", "checks 1 2", "checks #1")) fails :count_fields
   expect parse(each("clock", "clock core", "clock core 1 2")) fails :clock_fields
   expect parse(each("multicycle a 2", "multicycle a b 2 3")) fails :exception_fields
+  expect parse(each("falsepath", "falsepath a", "falsepath a b 2")) fails :false_path_fields
   expect parse(
     each("hold core a b 1", "hold core a b 1 2 3", "hold core a #b 1 2")
   ) fails :check_fields
