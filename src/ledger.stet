@@ -208,6 +208,27 @@ pub fn Ledger.meets_timing(self) -> Bool {
   @totals.both.checks > 0 and @totals.both.failing == 0
 }
 
+// How many timed checks this multicycle has decided, alone or with others of the same count.
+pub fn Ledger.decided_by(self, multicycle: Route) -> Size {
+  claim result == @timed.count(check => @constraints.decides(multicycle, check.route))
+
+  at = @constraints.multicycles.position(multicycle) else return 0
+  @multicycles.decided[at]
+}
+
+// How many checks this false path has matched, even if another has too.
+pub fn Ledger.waived_by(self, false_path: Route) -> Size {
+  claim result
+    == if @constraints.false_paths.has(false_path) {
+      @checks.count(check => covers(false_path, check.route))
+    } else {
+      0
+    }
+
+  at = @constraints.false_paths.position(false_path) else return 0
+  @false_paths.matched[at]
+}
+
 pub spec fn every_exception_matches(ledger: Ledger) -> Bool {
   (every route, _ in ledger.constraints.multicycles { ledger.has_match(route) })
     and every route in ledger.constraints.false_paths { ledger.has_match(route) }

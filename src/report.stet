@@ -1,8 +1,9 @@
-// The text that a signoff review reads: failing endpoints, totals and a verdict.
+// The text that a signoff review reads: failing endpoints, totals, exceptions and a verdict.
 
 import printf
 import unicode
 import ./ledger { Ledger }
+import ./matcher { has_star }
 import ./ranking { Violator }
 import ./timing { Route }
 import ./totals { Tally, Totals }
@@ -59,6 +60,7 @@ pub fn render(ledger: Ledger) -> Text {
   // No section is dropped or cut short.
   claim result.starts_with(endpoint_table(ranked))
   claim result.contains(clock_table(ledger))
+  claim result.contains(exception_table(ledger))
   claim result.contains(warnings(ledger))
   claim result.ends_with(verdict(ledger, ranked.size))
 
@@ -66,6 +68,7 @@ pub fn render(ledger: Ledger) -> Text {
   [
     endpoint_table(violators),
     clock_table(ledger),
+    exception_table(ledger),
     warnings(ledger),
     verdict(ledger, violators.size),
   ]
@@ -138,6 +141,33 @@ fn totals_rows(name: Text, totals: Totals) -> List<List<Text>> {
     [name, "hold"] + cells(totals.hold),
     [name, "both"] + cells(totals.both),
   ]
+}
+
+// Shows a reviewer how far each pattern reached. A multicycle with no star reaches only its own
+// path.
+fn exception_table(ledger: Ledger) -> Text {
+  rows = multicycle_rows(ledger) + false_path_rows(ledger)
+  if rows.is_empty() { return "" }
+
+  heading: List<Text> = ["Exception", "Start", "End", "Cycles", "Checks"]
+  unicode.format_table([heading] + rows, [:left, :left, :left, :right, :right])
+}
+
+fn multicycle_rows(ledger: Ledger) -> List<List<Text>> {
+  starred = ledger.constraints.multicycles.filter((route, _) => has_star(route))
+  starred.keys().sorted().map(route => [
+    "multicycle",
+    route.start,
+    route.end,
+    "{starred[route]}",
+    "{ledger.decided_by(route)}",
+  ])
+}
+
+fn false_path_rows(ledger: Ledger) -> List<List<Text>> {
+  ledger.constraints.false_paths.keys()
+    .sorted()
+    .map(route => ["falsepath", route.start, route.end, "-", "{ledger.waived_by(route)}"])
 }
 
 // A message for each exception that no check has matched.

@@ -72,6 +72,7 @@ test "the verdict ends with how many checks were waived, if any were" {
 
 test "a name can't send escape codes to the terminal" {
   name = "x\u{1b}[2J"
+  expect not report_of("multicycle {name}* {name} 2\nfalsepath {name} {name}").has('\u{1b}')
   expect not report_of("clock {name} 1\nmulticycle {name} b 2\nsetup {name} a {name} 1 0")
     .has('\u{1b}')
 }
