@@ -1,11 +1,12 @@
 // Compares the whole report with a slow model that's written from the spec.
 
+import random
 import sim
 import ./loading { Source }
 import ./report
 
-// There are few names and small times, so that paths overlap and slacks tie. Both tables are in the
-// order of their labels, as the report is.
+// There are few names and small times, so that paths overlap and slacks tie. The first two tables
+// are in the order of their labels, as the report is.
 table ClockName | label: Str   | period: Int {
   upper         | "IO"         | 4
   core          | "core"       | 3
@@ -15,7 +16,19 @@ table ClockName | label: Str   | period: Int {
 
 table Point | label: Str {
   plain     | "a"
+  starred   | "top/*"
   pin       | "top/u#1/ÿ_reg.D"
+  bit       | "top/u1/q_reg[3]"
+}
+
+// Some of these are within others, some overlap, and two match the same names.
+table Glob  | label: Str {
+  all       | "*"
+  all_again | "**"
+  registers | "*_reg*"
+  plain     | "a"
+  top       | "top/*"
+  bits      | "top/u*/*_reg[*]"
   bit       | "top/u1/q_reg[3]"
 }
 
@@ -25,11 +38,45 @@ type Side = setup | hold
 
 data Row { side: Side, clock: ClockName, start: Point, end: Point, arrival: Time, required: Time }
 
-type Exceptions = Map<(Point, Point), Count>
+type Span = (Text, Text)  // a start and an end
+
+data Exceptions { multicycles: Map<Span, Count>, false_paths: Set<Span> }
+
+fn Row.span(self) -> Span { (@start.label, @end.label) }
+
+fn fits(pattern: [Char], name: [Char]) -> Bool {
+  first = pattern.first() else return name.is_empty()
+  if first != '*' {
+    return name.first() == first and fits(pattern[1..], name[1..])
+  }
+
+  fits(pattern[1..], name) or (not name.is_empty() and fits(pattern, name[1..]))
+}
+
+fn is_within(inner: Span, outer: Span) -> Bool {
+  fits(outer.0.char_list(), inner.0.char_list()) and fits(outer.1.char_list(), inner.1.char_list())
+}
+
+fn is_waived(row: Row, exceptions: Exceptions) -> Bool {
+  exceptions.false_paths.any(span => is_within(row.span(), span))
+}
+
+fn deciders(row: Row, exceptions: Exceptions) -> List<Span> {
+  matching = exceptions.multicycles.keys().filter(span => is_within(row.span(), span))
+  matching.filter(
+    span => not matching.any(other => is_within(other, span) and not is_within(span, other))
+  )
+}
+
+fn is_disputed(row: Row, exceptions: Exceptions) -> Bool {
+  counts = Set.of(deciders(row, exceptions).map(span => exceptions.multicycles[span]))
+  counts.size > 1 and not is_waived(row, exceptions)
+}
 
 fn slack_of(row: Row, exceptions: Exceptions) -> Int {
   var setup_edge: Int = row.required, hold_edge: Int = row.required
-  if exceptions.get((row.start, row.end)) is some(count) {
+  if deciders(row, exceptions).first() is some(span) {
+    count = exceptions.multicycles[span]
     for _ in 0..count { setup_edge += row.clock.period }
     for _ in 1..count { hold_edge += row.clock.period }
   }
@@ -71,7 +118,30 @@ fn total_lines(name: Str, rows: [Row], exceptions: Exceptions) -> List<Text> {
   ) + ["{name} both {numbers(rows, exceptions)}"]
 }
 
-fn expected_lines(rows: [Row], exceptions: Exceptions) -> List<Text> {
+fn exception_lines(all_rows: [Row], timed: [Row], exceptions: Exceptions) -> List<Text> {
+  var lines = List<Text>()
+  for span in exceptions.multicycles.keys().sorted() {
+    if not "{span.0}{span.1}".has('*') { continue }
+    decided = timed.count(row => deciders(row, exceptions).has(span))
+    lines.push("multicycle {span.0} {span.1} {exceptions.multicycles[span]} {decided}")
+  }
+
+  for span in exceptions.false_paths.keys().sorted() {
+    lines.push("falsepath {span.0} {span.1} - {all_rows.count(row => is_within(row.span(), span))}")
+  }
+
+  if lines.size > 0 { lines.insert(0, "Exception Start End Cycles Checks") }
+  lines
+}
+
+fn warning_lines(noun: Str, spans: [Span], all_rows: [Row]) -> List<Text> {
+  spans.sorted()
+    .filter(span => not all_rows.any(row => is_within(row.span(), span)))
+    .map(span => "Warning: no check matches the {noun} from {span.0} to {span.1}")
+}
+
+fn expected_lines(all_rows: [Row], exceptions: Exceptions) -> List<Text> {
+  rows = all_rows.filter(row => not is_waived(row, exceptions))
   endpoints = endpoint_lines(rows, exceptions)
   var lines = List<Text>()
   if endpoints.size > 0 {
@@ -85,16 +155,9 @@ fn expected_lines(rows: [Row], exceptions: Exceptions) -> List<Text> {
   }
 
   lines.append(total_lines("all clocks", rows, exceptions))
-  for start in Point.all {
-    for end in Point.all {
-      if exceptions.has((start, end))
-          and not rows.any(row => row.start == start and row.end == end) {
-        lines.push(
-          "Warning: no check matches the multicycle exception from {start.label} to {end.label}"
-        )
-      }
-    }
-  }
+  lines.append(exception_lines(all_rows, rows, exceptions))
+  lines.append(warning_lines("multicycle exception", exceptions.multicycles.keys(), all_rows))
+  lines.append(warning_lines("false path", exceptions.false_paths.keys(), all_rows))
 
   missed = misses(rows, exceptions)
   checks = if rows.size == 1 { "1 check" } else { "{rows.size} checks" }
@@ -103,10 +166,16 @@ fn expected_lines(rows: [Row], exceptions: Exceptions) -> List<Text> {
     lines.push(
       "FAIL: {missed.size} of {checks} failed at {places}, WNS {worst} ps, TNS {missed.sum()} ps"
     )
+  } else if all_rows.is_empty() {
+    lines.push("FAIL: there are no checks")
   } else {
     lines.push(
-      if rows.is_empty() { "FAIL: there are no checks" } else { "PASS: 0 of {checks} failed" }
+      if rows.is_empty() { "FAIL: no check was timed" } else { "PASS: 0 of {checks} failed" }
     )
+  }
+
+  if rows.size < all_rows.size {
+    lines[lines.size - 1].add(", {all_rows.size - rows.size} waived")
   }
 
   lines
@@ -120,19 +189,25 @@ fn reported_lines(input: [Text], lines_per_source: Int, ending: Str = "") -> Lis
   text.lines().filter(line => not line.is_empty()).map(line => line.words().list().join(" "))
 }
 
-test "the report matches the model, however the lines are ordered and split into files" (
-  rows: List<Row>,
-  exceptions: Exceptions,
-) {
-  input = ClockName.all.map(clock => "clock {clock.label} {clock.period}")
-    + exceptions.map((path, count) => "multicycle {path.0.label} {path.1.label} {count}")
+fn input_lines(rows: [Row], exceptions: Exceptions) -> List<Text> {
+  ClockName.all.map(clock => "clock {clock.label} {clock.period}")
+    + exceptions.multicycles.map((span, count) => "multicycle {span.0} {span.1} {count}")
+    + exceptions.false_paths.map(span => "falsepath {span.0} {span.1}")
     + rows.map(
       row => "{row.side.name} {row.clock.label} {row.start.label} {row.end.label} {row.arrival} {row.required}"
     )
+}
+
+fn expect_report(rows: [Row], exceptions: Exceptions) {
+  input = input_lines(rows, exceptions)
   expected = expected_lines(rows, exceptions)
   expect reported_lines(input, input.size) == expected
   expect reported_lines(input.reversed(), input.size) == expected
   expect reported_lines(input, 2) == expected
+
+  var shuffled = copy input, generator = random.new(u64(Sim.below(1000)))
+  generator.shuffle(edit shuffled)
+  expect reported_lines(shuffled, 3) == expected
 
   // The right count changes nothing, wherever it is, and any other is refused.
   var counted = copy input
@@ -143,4 +218,42 @@ test "the report matches the model, however the lines are ordered and split into
     counted[place] = "checks {wrong}"
     expect reported_lines(counted, 2, "\n") fails loading.LoadError { .. }
   }
+}
+
+// The run has to be refused at its first disputed check, and get the model's report without those.
+fn expect_model(rows: [Row], exceptions: Exceptions) {
+  if rows.find_where(row => is_disputed(row, exceptions)) is some(at) {
+    input = input_lines(rows, exceptions)
+    expect reported_lines(input, input.size) fails loading.LoadError {
+      source: "in",
+      line,
+      problem: :refused(:disagreement(_, _)),
+    } and line == input.size - rows.size + at + 1
+  }
+
+  expect_report(rows.filter(row => not is_disputed(row, exceptions)), exceptions)
+}
+
+test "the report matches the model, however the lines are ordered and split into files" (
+  rows: List<Row>,
+  paths: Map<(Point, Point), Count>,
+) {
+  var multicycles = Map<Span, Count>()
+  for (start, end), count in paths { multicycles[(start.label, end.label)] = count }
+  expect_model(rows, Exceptions { multicycles, false_paths: Set() })
+}
+
+// With more than a few, nearly every check would be waived.
+type FalsePaths = List<(Glob, Glob)> where it.size <= 3
+
+test "the report matches the model with overlapping patterns and false paths" (
+  rows: List<Row>,
+  patterns: Map<(Glob, Glob), Count>,
+  false_paths: FalsePaths,
+) {
+  var exceptions = Exceptions { multicycles: Map(), false_paths: Set() }
+  for (start, end), count in patterns { exceptions.multicycles[(start.label, end.label)] = count }
+  expect_model(rows, exceptions)
+  for (start, end) in false_paths { exceptions.false_paths.add((start.label, end.label)) }
+  expect_model(rows, exceptions)
 }
