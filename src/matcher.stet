@@ -3,6 +3,7 @@
 
 import bitset { BitSet }
 import ./pattern { Pattern, matches }
+import ./signature { Signature }
 import ./timing { Route }
 
 // Whether this exception matches this path. If the path is another exception's, that one is within
@@ -24,7 +25,23 @@ pub spec fn is_narrowest(exceptions: [Route], exception: Route, route: Route) ->
 pub fn has_star(exception: Route) -> Bool { exception.start.has('*') or exception.end.has('*') }
 
 // An exception that has a star, and its position among all the exceptions.
-type Starred { position: Size, start: Pattern, end: Pattern }
+type Starred {
+  position: Size,
+  start: Pattern,
+  end: Pattern,
+  start_signature: Signature,
+  end_signature: Signature,
+}
+
+fn Starred.new(position: Size, exception: Route) -> Starred {
+  Starred {
+    position,
+    start: Pattern(exception.start),
+    end: Pattern(exception.end),
+    start_signature: Signature.of(exception.start),
+    end_signature: Signature.of(exception.end),
+  }
+}
 
 fn Starred.accepts(self, start: Str, end: Str) -> Bool {
   @start.accepts(start) and @end.accepts(end)
@@ -61,11 +78,7 @@ pub fn Matcher.new(take exceptions: List<Route>) -> Matcher {
   var plain = Map<Route, Size>(), starred = List<Starred>()
   for position, exception in take exceptions {
     if has_star(exception) {
-      starred.push(Starred {
-        position,
-        start: Pattern(exception.start),
-        end: Pattern(exception.end),
-      })
+      starred.push(Starred(position, exception))
     } else {
       plain[exception] = position
     }
@@ -84,15 +97,28 @@ fn wider_than(one: Starred, starred: [Starred]) -> BitSet {
 
 // The indexes of those that match this path.
 fn accepting(starred: [Starred], start: Str, end: Str) -> List<Size> {
+  start_signature = Signature.of(start)
+  end_signature = Signature.of(end)
   var indexes = List<Size>()
   for at, exception in starred {
-    if exception.accepts(start, end) { indexes.push(at) }
+    may_match = exception.start_signature.is_part_of(start_signature)
+      and exception.end_signature.is_part_of(end_signature)
+    if may_match and exception.accepts(start, end) { indexes.push(at) }
   }
 
   indexes
 }
 
-pub fn Matcher.find(self, route: Route) -> Found {
+pub inline fn Matcher.find(self, route: Route) -> Found {
+  claim result.is_for(@exceptions, route)
+
+  // A run with no patterns pays only for a lookup.
+  if not @starred.is_empty() { return @search(route) }
+  position = @plain.get(route) else return Found { all: [], narrowest: [] }
+  Found { all: [position], narrowest: [position] }
+}
+
+fn Matcher.search(self, route: Route) -> Found {
   claim result.is_for(@exceptions, route)
 
   hits = accepting(@starred, route.start, route.end)
