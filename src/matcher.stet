@@ -1,9 +1,11 @@
 // Finds the exceptions that match a path, and the narrowest of them. An exception is given by its
 // start and end patterns, as a Route.
 
+part proofs/matcher
+
 import bitset { BitSet }
-import ./pattern { Pattern, matches }
-import ./signature { Signature }
+import ./pattern { Pattern, matches, matching_is_transitive, plain_pattern_matches_only_itself }
+import ./signature { Signature, keeps_every_match }
 import ./timing { Route }
 
 // Whether this exception matches this path. If the path is another exception's, that one is within
@@ -22,20 +24,34 @@ pub spec fn is_narrowest(exceptions: [Route], exception: Route, route: Route) ->
     and not any other in exceptions { covers(other, route) and is_narrower(other, exception) }
 }
 
+// Dropping the wider exceptions never drops them all.
+pub proof fn some_match_is_narrowest(exceptions: [Route], route: Route) {
+  claim (any exception in exceptions { covers(exception, route) })
+    == any exception in exceptions { is_narrowest(exceptions, exception, route) }
+
+  prove if a_narrowest(exceptions, route) is some(best) { is_narrowest(exceptions, best, route) }
+}
+
 pub fn has_star(exception: Route) -> Bool { exception.start.has('*') or exception.end.has('*') }
 
 // An exception that has a star, and its position among all the exceptions.
 type Starred {
   position: Size,
+  route: Route,
   start: Pattern,
   end: Pattern,
   start_signature: Signature,
   end_signature: Signature,
 }
+  claim @start.text == @route.start and @start_signature.is_of(@route.start)
+  claim @end.text == @route.end and @end_signature.is_of(@route.end)
 
 fn Starred.new(position: Size, exception: Route) -> Starred {
+  claim result.position == position and result.route == exception
+
   Starred {
     position,
+    route: exception,
     start: Pattern(exception.start),
     end: Pattern(exception.end),
     start_signature: Signature.of(exception.start),
@@ -43,8 +59,30 @@ fn Starred.new(position: Size, exception: Route) -> Starred {
   }
 }
 
-fn Starred.accepts(self, start: Str, end: Str) -> Bool {
-  @start.accepts(start) and @end.accepts(end)
+fn Starred.accepts(self, route: Route) -> Bool {
+  claim result == covers(@route, route)
+
+  @start.accepts(route.start) and @end.accepts(route.end)
+}
+
+// Whether these are just the exceptions that have no star, with their positions.
+spec fn has_plain(plain: Map<Route, Size>, exceptions: [Route]) -> Bool {
+  (every route, at in plain {
+    at < exceptions.size and exceptions[at] == route and not has_star(route)
+  }) and every at, route in exceptions { has_star(route) or plain.get(route) == at }
+}
+
+// Whether these are just the exceptions that have a star, each once.
+spec fn has_starred(starred: [Starred], exceptions: [Route]) -> Bool {
+  starred.all_distinct(one => one.position)
+    and (every one in starred {
+      one.position < exceptions.size
+        and exceptions[one.position] == one.route
+        and has_star(one.route)
+    })
+    and every at, route in exceptions {
+      not has_star(route) or any one in starred { one.position == at }
+    }
 }
 
 pub type Matcher {
@@ -53,6 +91,10 @@ pub type Matcher {
   starred: List<Starred>,
   wider: List<BitSet>,  // for each in `starred`, the others there that it's narrower than
 }
+  claim has_plain(@plain, @exceptions) and has_starred(@starred, @exceptions)
+  claim @wider.size == @starred.size and every i, one in @starred {
+    every j, other in @starred { @wider[i].has(j) == is_narrower(one.route, other.route) }
+  }
 
 // Positions in a Matcher's exceptions.
 pub data Found { all: List<Size>, narrowest: List<Size> }
@@ -77,6 +119,9 @@ pub fn Matcher.new(take exceptions: List<Route>) -> Matcher {
   spec given = exceptions
   var plain = Map<Route, Size>(), starred = List<Starred>()
   for position, exception in take exceptions {
+    invariant has_plain(plain, given[..position])
+    invariant has_starred(starred, given[..position])
+
     if has_star(exception) {
       starred.push(Starred(position, exception))
     } else {
@@ -89,21 +134,30 @@ pub fn Matcher.new(take exceptions: List<Route>) -> Matcher {
 }
 
 fn wider_than(one: Starred, starred: [Starred]) -> BitSet {
-  BitSet.of(
-    accepting(starred, one.start.text, one.end.text)
-      .filter(at => not one.accepts(starred[at].start.text, starred[at].end.text))
-  )
+  claim every at, other in starred { result.has(at) == is_narrower(one.route, other.route) }
+
+  BitSet.of(accepting(starred, one.route).filter(at => not one.accepts(starred[at].route)))
 }
 
 // The indexes of those that match this path.
-fn accepting(starred: [Starred], start: Str, end: Str) -> List<Size> {
-  start_signature = Signature.of(start)
-  end_signature = Signature.of(end)
+fn accepting(starred: [Starred], route: Route) -> List<Size> {
+  claim result.all_distinct(at => at) and every at in result { at < starred.size }
+  claim every at, exception in starred { result.has(at) == covers(exception.route, route) }
+
+  start_signature = Signature.of(route.start)
+  end_signature = Signature.of(route.end)
   var indexes = List<Size>()
   for at, exception in starred {
+    invariant indexes.all_distinct(index => index) and every index in indexes { index < at }
+    invariant every i in 0..at { indexes.has(i) == covers(starred[i].route, route) }
+
+    proof keeps_every_match(
+      exception.route.start, route.start, exception.start_signature, start_signature,
+    )
+    proof keeps_every_match(exception.route.end, route.end, exception.end_signature, end_signature)
     may_match = exception.start_signature.is_part_of(start_signature)
       and exception.end_signature.is_part_of(end_signature)
-    if may_match and exception.accepts(start, end) { indexes.push(at) }
+    if may_match and exception.accepts(route) { indexes.push(at) }
   }
 
   indexes
@@ -114,6 +168,10 @@ pub inline fn Matcher.find(self, route: Route) -> Found {
 
   // A run with no patterns pays only for a lookup.
   if not @starred.is_empty() { return @search(route) }
+  prove every exception in @exceptions { covers(exception, route) == (route == exception) } by {
+    plain_covers_only_itself(exception, route)
+  }
+
   position = @plain.get(route) else return Found { all: [], narrowest: [] }
   Found { all: [position], narrowest: [position] }
 }
@@ -121,16 +179,58 @@ pub inline fn Matcher.find(self, route: Route) -> Found {
 fn Matcher.search(self, route: Route) -> Found {
   claim result.is_for(@exceptions, route)
 
-  hits = accepting(@starred, route.start, route.end)
-  var all = hits.map(at => @starred[at].position)
+  prove every exception in @exceptions {
+    if not has_star(exception) { covers(exception, route) == (route == exception) }
+  } by {
+    plain_covers_only_itself(exception, route)
+  }
+
+  hits = accepting(@starred, route)
+  var all = @positions(hits)
+  prove every at, exception in @exceptions {
+    all.has(at) == (has_star(exception) and covers(exception, route))
+  }
 
   // One that spells out the whole path is narrower than any with a star.
   if @plain.get(route) is some(position) {
+    prove every exception in @exceptions { covers(route, exception) == (route == exception) } by {
+      plain_covers_only_itself(route, exception)
+    }
+
+    prove every at, exception in @exceptions {
+      is_narrowest(@exceptions, exception, route) == (at == position)
+    }
+
     all.push(position)
     return Found { all, narrowest: [position] }
   }
 
   var dropped = BitSet()
-  for at in hits { dropped.add_all(@wider[at]) }
-  Found { all, narrowest: hits.filter(at => not dropped.has(at)).map(at => @starred[at].position) }
+  for done, hit in hits {
+    invariant every at, other in @starred {
+      dropped.has(at) == any i in 0..done { is_narrower(@starred[hits[i]].route, other.route) }
+    }
+
+    dropped.add_all(@wider[hit])
+  }
+
+  prove every at, one in @starred {
+    dropped.has(at)
+      == any other in @exceptions { covers(other, route) and is_narrower(other, one.route) }
+  }
+
+  kept = hits.filter(at => not dropped.has(at))
+  prove every at, one in @starred { kept.has(at) == is_narrowest(@exceptions, one.route, route) }
+  Found { all, narrowest: @positions(kept) }
+}
+
+// The positions among all the exceptions of those at these indexes in `starred`.
+fn Matcher.positions(self, indexes: [Size]) -> List<Size> {
+  proved require indexes.all_distinct(at => at) and every at in indexes { at < @starred.size }
+
+  claim result.all_distinct(at => at)
+  claim every at in result { at < @exceptions.size and has_star(@exceptions[at]) }
+  claim every at, one in @starred { result.has(one.position) == indexes.has(at) }
+
+  indexes.map(at => @starred[at].position)
 }

@@ -6,15 +6,41 @@ import ./pattern { matches }
 // Each run of three bytes in a text sets one of these 256 bits, unless the run has a star.
 pub type Signature { words: [u64; 4] }
 
+type Bit = Int where 0 <= it < 256
+
+spec fn Signature.has(self, bit: Bit) -> Bool { ((@words[bit / 64] >> (bit % 64)) & 1) == 1 }
+
+fn bit_for(first: u8, second: u8, third: u8) -> Bit? {
+  if first == '*' or second == '*' or third == '*' { return none }
+  (Int(first) * 961 + Int(second) * 31 + Int(third)) % 256
+}
+
+// Whether a run that ends before `limit` sets this bit.
+spec fn sets(text: [u8], limit: Int, bit: Bit) -> Bool {
+  any end in 2..min(limit, text.size) { bit_for(text[end - 2], text[end - 1], text[end]) == bit }
+}
+
+pub spec fn Signature.is_of(self, text: [u8]) -> Bool {
+  every bit: Bit { @has(bit) == sets(text, text.size, bit) }
+}
+
 pub fn Signature.of(text: [u8]) -> Signature {
-  var words = [u64(0); 4]
+  claim result.is_of(text)
+
+  var signature = Signature { words: [0; 4] }
   for end in 2..text.size {
-    if text[end - 2] == '*' or text[end - 1] == '*' or text[end] == '*' { continue }
-    bit = (Int(text[end - 2]) * 961 + Int(text[end - 1]) * 31 + Int(text[end])) % 256
-    words[bit / 64] |= u64(1) << (bit % 64)
+    invariant every bit: Bit { signature.has(bit) == sets(text, end, bit) }
+
+    if bit_for(text[end - 2], text[end - 1], text[end]) is some(bit) { signature.add(bit) }
   }
 
-  Signature { words }
+  signature
+}
+
+fn Signature.add(edit self, bit: Bit) {
+  claim every other: Bit { @has(other) == (other == bit or (old self).has(other)) }
+
+  @words[bit / 64] |= u64(1) << (bit % 64)
 }
 
 // Whether the other has all of this one's bits.
@@ -25,6 +51,75 @@ pub fn Signature.is_part_of(self, other: Signature) -> Bool {
 }
 
 // A pattern is never ruled out for a name that it matches.
-pub proof fn keeps_every_match(pattern: [u8], name: [u8]) {
-  claim if matches(pattern, name) { Signature.of(pattern).is_part_of(Signature.of(name)) }
+pub proof fn keeps_every_match(pattern: [u8], name: [u8], needed: Signature, found: Signature) {
+  require needed.is_of(pattern) and found.is_of(name)
+
+  claim if matches(pattern, name) { needed.is_part_of(found) }
+
+  if matches(pattern, name) {
+    prove every bit: Bit {
+      if needed.has(bit) { found.has(bit) }
+    } by {
+      prove every end in 2..pattern.size {
+        if bit_for(pattern[end - 2], pattern[end - 1], pattern[end]) == bit {
+          sets(name, name.size, bit)
+        }
+      } by {
+        run_is_in_name(pattern, name, end)
+      }
+    }
+
+    prove every i in 0..4 { (needed.words[i] & ~found.words[i]) == 0 } by {
+      prove every at in 0..64 {
+        if needed.has(64 * i + at) { found.has(64 * i + at) }
+      }
+
+      bits_are_included(needed.words[i], found.words[i])
+    }
+  }
+}
+
+proof fn bits_are_included(part: u64, whole: u64) {
+  require every at in 0..64 {
+    if ((part >> at) & 1) == 1 { ((whole >> at) & 1) == 1 }
+  }
+
+  claim (part & ~whole) == 0 by bits
+}
+
+spec fn has_run_at(name: [u8], at: Int, pattern: [u8], end: Int) -> Bool {
+  2 <= at < name.size
+    and 2 <= end < pattern.size
+    and name[at - 2] == pattern[end - 2]
+    and name[at - 1] == pattern[end - 1]
+    and name[at] == pattern[end]
+}
+
+proof fn run_is_in_name(pattern: [u8], name: [u8], end: Int) {
+  require matches(pattern, name) and 2 <= end < pattern.size
+  require pattern[end - 2] != '*' and pattern[end - 1] != '*' and pattern[end] != '*'
+  decreases pattern.size + name.size
+
+  claim any at in 2..name.size { has_run_at(name, at, pattern, end) }
+
+  if end == 2 {
+    prove matches(pattern[1..], name[1..])
+    prove matches(pattern[1..][1..], name[1..][1..])
+    prove has_run_at(name, 2, pattern, end)
+  } else if pattern[0] != '*' {
+    run_is_in_name(pattern[1..], name[1..], end - 1)
+    prove every at in 2..name.size {
+      if has_run_at(name[1..], at, pattern[1..], end - 1) { has_run_at(name, at + 1, pattern, end) }
+    }
+  } else if matches(pattern[1..], name) {
+    run_is_in_name(pattern[1..], name, end - 1)
+    prove every at in 2..name.size {
+      if has_run_at(name, at, pattern[1..], end - 1) { has_run_at(name, at, pattern, end) }
+    }
+  } else {
+    run_is_in_name(pattern, name[1..], end)
+    prove every at in 2..name.size {
+      if has_run_at(name[1..], at, pattern, end) { has_run_at(name, at + 1, pattern, end) }
+    }
+  }
 }
