@@ -1,6 +1,6 @@
 // The clocks and exceptions of a design, and the rules for which exceptions apply to a path.
 
-import ./matcher { covers, is_narrowest }
+import ./matcher { covers, is_narrowest, some_match_is_narrowest }
 import ./timing { Cycles, Period, Route }
 
 pub type Constraints {
@@ -10,6 +10,8 @@ pub type Constraints {
 }
 
 pub spec fn Constraints.waives(self, route: Route) -> Bool {
+  opaque
+
   any exception in @false_paths { covers(exception, route) }
 }
 
@@ -20,6 +22,8 @@ pub spec fn Constraints.decides(self, exception: Route, route: Route) -> Bool {
 
 // Whether the multicycles that decide this path have different counts.
 pub spec fn Constraints.disagree_on(self, route: Route) -> Bool {
+  opaque
+
   any one, cycles in @multicycles {
     any other, other_cycles in @multicycles {
       @decides(one, route) and @decides(other, route) and cycles != other_cycles
@@ -29,7 +33,24 @@ pub spec fn Constraints.disagree_on(self, route: Route) -> Bool {
 
 // The count that moves this path's edges, unless its multicycles disagree.
 pub spec fn Constraints.cycles_for(self, route: Route) -> Cycles? {
+  opaque
+
   @multicycles.get(try @multicycles.keys().first_where(exception => @decides(exception, route)))
+}
+
+// A path is moved by the count of each multicycle that decides it, and only if some multicycle
+// matches it. However they overlap, none is lost, which could hide a hold violation.
+pub proof fn moves_by_the_agreed_count(constraints: Constraints, route: Route) {
+  require not constraints.disagree_on(route)
+
+  claim every exception, cycles in constraints.multicycles {
+    if constraints.decides(exception, route) { constraints.cycles_for(route) == cycles }
+  }
+
+  claim (constraints.cycles_for(route) is none)
+    == every exception, _ in constraints.multicycles { not covers(exception, route) }
+
+  some_match_is_narrowest(constraints.multicycles.keys(), route)
 }
 
 // A definition may be repeated, but not changed: which one was meant decides what passes.

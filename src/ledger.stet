@@ -3,7 +3,7 @@
 import maps
 import ./constraints { Constraints }
 import ./domain { Domain }
-import ./matcher { covers }
+import ./matcher { Found, covers }
 import ./reach { Reach }
 import ./timing { Check, Cycles, Route }
 import ./totals { Totals, gained }
@@ -61,6 +61,8 @@ pub type Ledger {
 
 // A ledger has no check whose clock is undefined.
 pub spec fn slack_under(constraints: Constraints, check: Check) -> Int {
+  opaque
+
   period = constraints.periods.get(check.clock) else return 0
   check.slack(period, constraints.cycles_for(check.route))
 }
@@ -156,36 +158,148 @@ pub fn Ledger.add(edit self, check: Check) -> ignorable Int? fails Refusal {
   }
 
   period = @constraints.periods.get(check.clock) else fail :unknown_clock
-  multicycles = @multicycles.matcher.find(check.route)
-  false_paths = @false_paths.matcher.find(check.route)
-  if not false_paths.all.is_empty() {
-    @multicycles.add(check, multicycles, is_timed: false)
-    @false_paths.add(check, false_paths, is_timed: false)
-    @waived += 1
-    @checks = proof_only(@checks + [check])
+  matches = @matches_for(check)
+  if matches.is_waived() {
+    @waive(check, matches)
     return none
   }
 
-  agreed = agreed_cycles(@constraints.multicycles, multicycles.narrowest)
+  agreed = agreed_cycles(@constraints, matches.multicycles, proof_only(check.route))
   slack = Int.of(check.slack(period, agreed)) else fail :too_large
 
   // No total is further from zero than the design's, so the others have room too.
   if not @totals.both.has_room_for(slack) { fail :too_large }
 
-  @multicycles.add(check, multicycles, is_timed: true)
-  @false_paths.add(check, false_paths, is_timed: true)
+  @time(check, matches, slack)
+  slack
+}
+
+// The exceptions that match one check.
+data Matches { multicycles: Found, false_paths: Found }
+
+fn Matches.is_waived(self) -> Bool { not @false_paths.all.is_empty() }
+
+spec fn Matches.are_for(self, constraints: Constraints, check: Check) -> Bool {
+  @multicycles.is_for(constraints.multicycles.keys(), check.route)
+    and @false_paths.is_for(constraints.false_paths.keys(), check.route)
+}
+
+fn Ledger.matches_for(self, check: Check) -> Matches {
+  claim result.are_for(@constraints, check)
+  claim result.is_waived() == @constraints.waives(check.route)
+
+  false_paths = @false_paths.matcher.find(check.route)
+  prove if false_paths.all.first() is some(at) {
+    covers(@constraints.false_paths.keys()[at], check.route)
+  }
+
+  Matches { multicycles: @multicycles.matcher.find(check.route), false_paths }
+}
+
+fn Ledger.waive(edit self, check: Check, matches: Matches) {
+  proved require matches.are_for(@constraints, check) and @constraints.waives(check.route)
+  proved require @constraints.periods.has(check.clock)
+
+  claim @checks == old @checks + [check] and identical(@constraints, old @constraints)
+  claim identical(@totals, old @totals) and identical(@domains, old @domains)
+
+  @multicycles.add(check, matches.multicycles, is_timed: false)
+  @false_paths.add(check, matches.false_paths, is_timed: false)
+  @waived += 1
+  @checks = proof_only(@checks + [check])
+}
+
+fn Ledger.time(edit self, check: Check, matches: Matches, slack: Int) {
+  spec before = old self
+
+  require @totals.both.has_room_for(slack)
+  proved require matches.are_for(@constraints, check) and not @constraints.waives(check.route)
+  proved require @constraints.periods.has(check.clock) and not @constraints.disagree_on(check.route)
+  proved require slack == slack_under(@constraints, check)
+
+  claim @checks == before.checks + [check] and identical(@constraints, before.constraints)
+  claim charged(before, self, check, slack)
+
   edit domain = @domains.get_or_insert(check.clock, Domain())
   prove @totals.both.total <= domain.totals.both.total
   prove domain.totals.both.has_room_for(slack)
   domain.add(check.route.end, check.kind, slack)
+  spec end = check.route.end
+  spec on_clock = before.timed.filter(other => other.clock == check.clock)
+  spec on_endpoint =
+    before.timed.filter(other => other.clock == check.clock and other.route.end == end)
+  proof one_more(before.clock(check.clock), domain.totals, on_clock, check, before.constraints)
+  proof one_more(
+    before.endpoint(check.clock, end),
+    domain.endpoint(end),
+    on_endpoint,
+    check,
+    before.constraints,
+  )
   @totals.add(check.kind, slack)
+  proof one_more(before.totals, @totals, before.timed, check, before.constraints)
+  prove @totals.both.checks == before.totals.both.checks + 1
+  @multicycles.add(check, matches.multicycles, is_timed: true)
+  @false_paths.add(check, matches.false_paths, is_timed: true)
   @checks = proof_only(@checks + [check])
   @timed = proof_only(@timed + [check])
-  slack
 }
 
-// The count that the multicycles at these positions share, or none if there are none.
-fn agreed_cycles(multicycles: Map<Route, Cycles>, positions: [Size]) -> Cycles? fails Refusal {
+proof fn one_more(
+  before: Totals,
+  after: Totals,
+  checks: [Check],
+  check: Check,
+  constraints: Constraints,
+) {
+  require tallies(before, checks, constraints)
+  require gained(before, after, check.kind, slack_under(constraints, check))
+
+  claim tallies(after, checks + [check], constraints)
+}
+
+// Whether the check's endpoint, its clock and the design have gained this slack, and no other has.
+spec fn charged(before: Ledger, after: Ledger, check: Check, slack: Int) -> Bool {
+  gained(before.totals, after.totals, check.kind, slack)
+    and gained(before.clock(check.clock), after.clock(check.clock), check.kind, slack)
+    and gained(
+      before.endpoint(check.clock, check.route.end),
+      after.endpoint(check.clock, check.route.end),
+      check.kind,
+      slack,
+    )
+    and (every clock: Text {
+      clock == check.clock or identical(after.domains.get(clock), before.domains.get(clock))
+    })
+    and every end: Text {
+      end == check.route.end
+        or identical(after.endpoint(check.clock, end), before.endpoint(check.clock, end))
+    }
+}
+
+// The count that the narrowest of a path's multicycles share, or none if no multicycle matches it.
+fn agreed_cycles(constraints: Constraints, found: Found, route: ProofOnly<Route>) -> Cycles?
+    fails Refusal {
+  proved require found.is_for(constraints.multicycles.keys(), route)
+
+  claim if constraints.disagree_on(route) {
+    fails :disagreement(_, _)
+  } else {
+    succeeds and result == constraints.cycles_for(route)
+  }
+
+  multicycles = constraints.multicycles
+  positions = found.narrowest
+  prove every at in positions {
+    at < multicycles.size and constraints.decides(multicycles.key_at(at), route)
+  }
+
+  prove every exception, count in multicycles {
+    if constraints.decides(exception, route) {
+      any at in positions { multicycles.value_at(at) == count }
+    }
+  }
+
   cycles = multicycles.value_at(try positions.first())
   if positions.all(at => multicycles.value_at(at) == cycles) { return cycles }
 

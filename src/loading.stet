@@ -18,7 +18,7 @@ pub type Problem =
   | conflict(Conflict)
   | refused(Refusal)
   | unfinished_line
-  | wrong_count(stated: CheckCount, found: Size)
+  | wrong_count(stated: CheckCount, found: Int)
 
 pub data LoadError { source: Text, line: Int, problem: Problem }
 
@@ -195,7 +195,7 @@ fn require_finished_lines(sources: [Source]) fails LoadError {
 }
 
 // Two counts that differ can't both be right, so this refuses those too.
-fn require_count(counts: [StatedCount], found: Size) fails LoadError {
+fn require_count(counts: [StatedCount], found: Int) fails LoadError {
   claim succeeds == every stated in counts { stated.checks == found }
 
   if counts.first_where(stated => stated.checks != found) is some(wrong) {

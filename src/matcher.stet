@@ -11,6 +11,8 @@ import ./timing { Route }
 // Whether this exception matches this path. If the path is another exception's, that one is within
 // it.
 pub spec fn covers(exception: Route, route: Route) -> Bool {
+  opaque
+
   matches(exception.start, route.start) and matches(exception.end, route.end)
 }
 
@@ -101,6 +103,8 @@ pub data Found { all: List<Size>, narrowest: List<Size> }
 
 // Whether these positions are just those of the exceptions that match this path, each once.
 pub spec fn Found.is_for(self, exceptions: [Route], route: Route) -> Bool {
+  opaque
+
   @all.all_distinct(at => at)
     and @narrowest.all_distinct(at => at)
     and (every at in @all { at < exceptions.size })
