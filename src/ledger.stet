@@ -1,12 +1,14 @@
 // The ledger of one timing run: the slack of each endpoint, each clock and the whole design.
 
+part proofs/order
+
 import maps
 import ./constraints { Constraints }
 import ./domain { Domain }
 import ./matcher { Found, covers }
 import ./reach { Reach }
 import ./timing { Check, Cycles, Route }
-import ./totals { Totals, gained }
+import ./totals { Tally, Totals, gained }
 
 // The constraints are fixed from the start, so no exception can come too late for its checks.
 pub type Ledger {

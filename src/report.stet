@@ -53,6 +53,34 @@ spec fn lists_clocks(rows: [List<Text>], ledger: Ledger) -> Bool {
     }
 }
 
+spec fn shows_multicycle(row: [Text], route: Route, ledger: Ledger) -> Bool {
+  row.size == 5
+    and row[0] == "multicycle"
+    and row[1] == route.start
+    and row[2] == route.end
+    and ledger.constraints.multicycles.get(route) is some(cycles)
+    and parsed_int(row[3]) == cycles
+    and parsed_int(row[4]) == ledger.decided_by(route)
+}
+
+spec fn shows_false_path(row: [Text], route: Route, ledger: Ledger) -> Bool {
+  row.size == 5
+    and row[0] == "falsepath"
+    and row[1] == route.start
+    and row[2] == route.end
+    and parsed_int(row[4]) == ledger.waived_by(route)
+}
+
+// Whether each multicycle that has a star, and each false path, has a row with its reach.
+spec fn lists_exceptions(rows: [List<Text>], ledger: Ledger) -> Bool {
+  (every route, _ in ledger.constraints.multicycles {
+    not has_star(route) or any row in rows { shows_multicycle(row, route, ledger) }
+  })
+    and every route in ledger.constraints.false_paths {
+      any row in rows { shows_false_path(row, route, ledger) }
+    }
+}
+
 // The verdict comes last, where it's still on the screen after a long list.
 pub fn render(ledger: Ledger) -> Text {
   spec ranked = ranking.violators(ledger)
@@ -146,6 +174,10 @@ fn totals_rows(name: Text, totals: Totals) -> List<List<Text>> {
 // Shows a reviewer how far each pattern reached. A multicycle with no star reaches only its own
 // path.
 fn exception_table(ledger: Ledger) -> Text {
+  claim lists_exceptions([], ledger) or any unicode.format_table(rows, _) returned table {
+    result == table and lists_exceptions(rows, ledger)
+  }
+
   rows = multicycle_rows(ledger) + false_path_rows(ledger)
   if rows.is_empty() { return "" }
 
@@ -154,17 +186,28 @@ fn exception_table(ledger: Ledger) -> Text {
 }
 
 fn multicycle_rows(ledger: Ledger) -> List<List<Text>> {
+  claim every route, _ in ledger.constraints.multicycles {
+    not has_star(route) or any row in result { shows_multicycle(row, route, ledger) }
+  }
+
   starred = ledger.constraints.multicycles.filter((route, _) => has_star(route))
-  starred.keys().sorted().map(route => [
-    "multicycle",
-    route.start,
-    route.end,
-    "{starred[route]}",
-    "{ledger.decided_by(route)}",
-  ])
+  starred.keys().sorted().map(route => multicycle_row(route, ledger))
+}
+
+fn multicycle_row(route: Route, ledger: Ledger) -> List<Text> {
+  require ledger.constraints.multicycles.has(route)
+
+  claim shows_multicycle(result, route, ledger)
+
+  cycles = ledger.constraints.multicycles[route]
+  ["multicycle", route.start, route.end, "{cycles}", "{ledger.decided_by(route)}"]
 }
 
 fn false_path_rows(ledger: Ledger) -> List<List<Text>> {
+  claim every route in ledger.constraints.false_paths {
+    any row in result { shows_false_path(row, route, ledger) }
+  }
+
   ledger.constraints.false_paths.keys()
     .sorted()
     .map(route => ["falsepath", route.start, route.end, "-", "{ledger.waived_by(route)}"])
