@@ -20,19 +20,20 @@ Build it with `stet release -o out/slack`. It reads the files that you name, or 
 
     FAIL: 3 of 4 checks failed at 2 endpoints, WNS -60 ps, TNS -140 ps
 
-It exits with 0 if timing is met, and with 1 if a check fails or there are none. Input that can't be read or understood gives no report, only an error and exit code 2.
+It exits with 0 if timing is met, and with 1 if a check fails or none was timed. Input that can't be read or understood gives no report, only an error and exit code 2.
 
 Each line of input is one of these, in any order and any file. Times are whole picoseconds, and a word that starts with `#` begins a comment.
 
     checks N
     clock NAME PERIOD
     multicycle START END CYCLES
+    falsepath START END
     setup CLOCK START END ARRIVAL REQUIRED
     hold CLOCK START END ARRIVAL REQUIRED
 
 Give the required times as they are before any exception. Then, with periods of the check's clock:
 
-| Slack | No exception | An exception of N from START to END |
+| Slack | No multicycle | A multicycle of N |
 |-|-|-|
 | setup | required − arrival | required + N periods − arrival |
 | hold | arrival − required | arrival − (required + (N − 1) periods) |
@@ -41,13 +42,39 @@ Give the required times as they are before any exception. Then, with periods of 
 
 **A total counts every failing check.** Other tools may count only each endpoint's worst, so their TNS can be nearer to zero than this one.
 
+### Patterns
+An exception is a multicycle or a false path. In its START and END, `*` matches any run of characters, including none, and `/` too. Every other character, such as `[`, `?` or `\`, matches only itself, and a pattern has to match the whole name. In a check or a clock's name, `*` is an ordinary character.
+
+If there are any false paths, or multicycles with a `*`, a table of just those follows the clock table:
+
+    Exception   Start   End    Cycles  Checks
+    multicycle  alu/*   alu/*       2       4
+    falsepath   cfg[*]  *           -       2
+
+Multicycles come first, and each kind is sorted by start and then end, in byte order. Checks is how many checks a multicycle decides, or how many a false path matches, so one check may count in several rows.
+
+Two million checks with 200 patterns take 2 to 3 seconds, or about 10 if nearly every pattern matches, or nearly matches, every check. Each pattern is tried on every check and on every other pattern of its kind, so many thousands of them are slow. Exceptions with no `*` are looked up, and there can be millions.
+
+### False paths
+A false path waives every setup and hold check that it matches, whatever multicycles match too. It may be repeated. A waived check has no slack, and isn't in the endpoint or clock tables. It still counts toward `checks N`, and its clock must still be defined. Every other check is timed.
+
+If any check is waived, the verdict ends with their number, and its other numbers are of timed checks. A run can pass with waived checks, but not with only those:
+
+    PASS: 0 of 3 checks failed, 2 waived
+    FAIL: no check was timed, 2 waived
+
+### Multicycles that overlap
+One exception is within another if the other's patterns match its START and END, read as plain names. It's narrower if that holds one way only. So `alu/div* q` is narrower than `alu/* *`, but neither of `a *` and `* q` is narrower than the other.
+
+Of the multicycles that match a timed check, each is dropped if a narrower one matches too, and those that are left decide the check. If they have the same count, it moves the edges once. If not, that's an error, which gives the check's file and line and two that disagree. To settle it, add one that's narrower than both. An overlap that no timed check falls in is harmless, but the same START and END with two counts is always an error.
+
 ### Refusing a run that was cut short
 The `checks N` line is optional. It says that all the files together have exactly N setup and hold lines, and N is at least 1. It may be repeated with the same number, and it changes nothing in a report. With it, any other number of checks is an error. So is a file, or standard input, that isn't empty and doesn't end in LF or CR LF, even if it holds no checks.
 
 Put the line where a cut can't remove it: in a file that the timing run doesn't write, such as the one with your clocks. If the timing run has to write it, make it the first line of every file, and never only the last. Take N from the timing tool's own count, since counting the lines of a cut file would agree with the cut.
 
 ### Refusing a misspelled exception
-An exception that matches no check gets a warning in the report, since a block is often checked against the whole chip's exceptions. With `--strict` it's an error, whether the checks pass or fail, and the error names the start and end of every such exception. If all of them match, the option changes nothing.
+An exception that matches no check gets a warning in the report, since a block is often checked against the whole chip's exceptions. With `--strict` it's an error, whether the checks pass or fail, and the error names the start and end of every such exception. If all of them match, the option changes nothing. A multicycle that matches a check is matched, even if that check is waived or a narrower one decides it.
 
 ## The library
 From a file in src/:
@@ -60,7 +87,8 @@ From a file in src/:
       route = Route { start: "op_a", end: "mul_q" }
       var constraints = Constraints()
       constraints.add_clock("core", 1000)
-      constraints.add_multicycle(route, 2)
+      constraints.add_multicycle(Route { start: "op_*", end: "mul_q" }, 2)
+      constraints.add_false_path(Route { start: "cfg[*]", end: "*" })
 
       var ledger = Ledger(constraints)
       ledger.add(Check { kind: :setup, clock: "core", route, arrival: 3000, required: 950 })
@@ -68,7 +96,9 @@ From a file in src/:
       Console.print("{ledger.clock("core").setup.total}")             // -50
     }
 
-`ranking.violators` lists a ledger's failing endpoints, `loading.load` builds a ledger from text, and `report.render` writes the report. Loading follows the same rules for `checks N`. It can't tell which file a text came from, and leaves `Ledger.unused_exceptions` to its caller.
+`Ledger.add` returns the check's slack, or none if it's waived, and fails if its multicycles disagree. `Ledger.waived` counts the waived checks, and `decided_by` and `waived_by` give one exception's reach.
+
+`ranking.violators` lists a ledger's failing endpoints, `loading.load` builds a ledger from text, and `report.render` writes the report. Loading follows the same rules for `checks N`. It can't tell which file a text came from, and leaves `Ledger.unused_exceptions`, which has a list for each kind, to its caller.
 
 ## What's proved
 For every input, from the files to the exit code. An endpoint that two clocks capture counts as two here and in the report, each with just that clock's checks.
@@ -80,31 +110,41 @@ For every input, from the files to the exit code. An endpoint that two clocks ca
 - A run with a `checks` line loads only if it has exactly that many checks, and each of its files is empty or ends in LF.
 
 **The ledger**
-- An exception of N moves the setup edge N periods and the hold edge N − 1, never the same amount, and moves only the path that it names. Adding one never hides a hold violation.
-- A check is counted once, with its exact slack, for its endpoint, its clock and the design, and for nothing else. It's refused only if its clock is unknown or a number won't fit in 64 bits, and then nothing changes.
+- An exception is found to match a check exactly when its patterns match the check's whole names, byte for byte apart from their stars.
+- Every check is either timed or waived, once. It's waived exactly when a false path matches it, and then it changes no total.
+- A timed check's edges move only by the count that all its narrowest matching multicycles agree on. It has such a count exactly when a multicycle matches it, and otherwise they don't move.
+- A count of N moves the setup edge N periods and the hold edge N − 1, never the same amount. It never gives a hold check more slack than it has with no multicycle.
+- A timed check is counted once, with its exact slack, for its endpoint, its clock and the design, and for nothing else.
+- A check is refused exactly when its clock is unknown, or it isn't waived and either its narrowest multicycles disagree or a number won't fit in 64 bits. Then nothing changes.
 - A total is the sum of the failing checks alone. A clock's total is the sum of its endpoints', and the design's is the sum of its clocks'.
 - A worst slack is never greater than any of its checks' slacks. It's one of them, or 0 if none fails.
 - The ranking has every failing endpoint once and no other, with the worst slack first. Its totals add up to the design's.
-- An exception is found to be unused exactly when no check is on its path.
-- Timing is met exactly when the ledger has a check and none of them fails. So it's never met while a check on any line that was read fails.
+- An exception is found to be unused exactly when it matches no check, timed or waived.
+- A multicycle's reach is the number of timed checks that it decides, and a false path's is the number of checks that it matches.
+- Two ledgers that were given the same definitions and checks, in any order, have the same totals, waived count and reach. That their reports have the same text is only tested.
+- Timing is met exactly when the ledger has a timed check and none of them fails. So it's never met while a check on any line that was read fails, unless a false path matches it.
 
 **The report**
-- The endpoint table has a row for each ranked endpoint, in that order. The clock table has the setup, hold and combined rows of every clock, and then the design's. Each row has the ledger's names and numbers, and there are no other rows. This proof stops at the cells: the library function that lines them up is only tested.
-- The report has both tables whole, and ends with a verdict that says PASS exactly when timing is met.
+- The endpoint table has a row for each ranked endpoint, in that order. The clock table has the setup, hold and combined rows of every clock, and then the design's. Each row has the ledger's names and numbers, and there are no other rows.
+- The exception table has a row for each false path and each multicycle with a `*`, with its patterns, its reach and any count.
+- Those proofs stop at the cells: the library function that lines them up is only tested.
+- The report has its tables whole, and ends with a verdict that says PASS exactly when timing is met. If any checks were waived, the verdict ends with their number.
 - Once its command line is accepted, the command exits with 0 only if timing is met, and with 1 only if it isn't, and in both cases it has printed the whole report. It exits with 2 only if reading, loading or printing failed, or `--strict` was given and an exception matches no check.
 - With `--strict`, it gives a verdict only if every exception matches a check.
 
 ## What's only tested
 - That a file which changes while it's being read is refused, and that different files with the same text are accepted.
-- That valid input always loads, that a correct `checks` line changes nothing in the report, that a bare CR is refused as a line ending, and the text and line number of an error.
-- The order of ties and of clocks, the headings, the Fails column, and the tables' layout.
-- The numbers in the verdict's line, and that each unused exception gets its warning, or is named in the error of `--strict`.
+- That valid input always loads, that a correct `checks` line changes nothing in the report, that a bare CR is refused as a line ending, and the text and line number of an error, including which two multicycles a disagreement names.
+- That the order of lines and files never changes a report's text.
+- That the exception table has no other rows, and is left out if it has none.
+- The order of ties, clocks and exceptions, the headings, the Fails column, and the tables' layout.
+- The other numbers in the verdict's line, and that each unused exception gets its warning, or is named in the error of `--strict`.
 - The exit code for a wrong option.
 
-Whole reports are compared with a simple model on generated runs. The built command is run on a million checks with 200 clocks, and every row that it prints is compared with awk's.
+Whole reports are compared with a simple model on generated runs, with overlapping patterns and shuffled lines. The built command is run on a million checks with 200 clocks, and every row that it prints is compared with awk's. So are its exception table and verdict on two million checks with 200 patterns, and it's run on patterns with very many stars.
 
 ## What's checked at run time
-In the command, only that a count of checks doesn't overflow. The proofs don't cover running out of memory.
+In the command, only that a count of checks doesn't overflow, and that two multicycles can be named when their counts disagree. The proofs don't cover running out of memory.
 
 ## What a PASS doesn't tell you
 - **That the input was complete.** With no `checks` line, a file that's empty or cut short can pass, and so can a run whose only `checks` lines were lost in the cut. The line itself can't catch:
@@ -112,5 +152,6 @@ In the command, only that a count of checks doesn't overflow. The proofs don't c
   - lost checks that are made up for by as many others, such as those of a copy or of an older run.
   - a cut line that something else has finished, as `cat`, `grep` or `sort` may. So name the files, and don't pipe them in.
 - **That no check was given twice.** A copy of a file is a different file, and so is a pipe that it's fed into. Only a `checks` line catches those.
-- **That every exception was applied.** One that's misspelled, or has a wildcard, leaves its hold check where it was, which can pass a path that would fail. The report warns of it, but the exit code is still 0 unless you give `--strict`. Even that can't catch a slip that spells the path of another check.
+- **That every exception was applied.** A multicycle that's misspelled leaves its hold check where it was, or to a wider one, which can pass a path that would fail. The report warns of it, but the exit code is still 0 unless you give `--strict`. Even that can't catch a slip that matches another check, or a pattern that matches only some of the checks that it was meant for.
+- **That no pattern reached too far.** A false path that's too wide waives checks that really fail, and a multicycle that's too wide relaxes their setup. A narrower multicycle with a smaller count relaxes hold. Only the exception table and the waived count show how far they reached, and a multicycle with no `*` has no row there.
 - **That the library took every check.** A ledger doesn't remember one that `add` refused, so a caller that carries on can still meet timing. The command stops there with an error.

@@ -21,13 +21,17 @@ const no_verdict: u8 = 2
 //   checks N
 //   clock NAME PERIOD
 //   multicycle START END CYCLES
+//   falsepath START END
 //   setup CLOCK START END ARRIVAL REQUIRED
 //   hold CLOCK START END ARRIVAL REQUIRED
+// In an exception's START and END, * matches any run of characters. A false path waives every check
+// that it matches. Any other check is moved by the narrowest multicycles that match it, which must
+// have the same count. The report shows how many checks each pattern and false path reached.
 // The checks line is optional. With it, all the files together must have exactly N setup and hold
 // lines, and each that isn't empty must end in LF or CR LF.
 // Exits with 0 if timing is met, 1 if it isn't, and 2 for an error.
 data Options {
-  strict: Bool,  // make it an error if a multicycle exception matches no check
+  strict: Bool,  // make it an error if a multicycle or a false path matches no check
   files: List<cli.File>,
 }
 

@@ -583,9 +583,10 @@ test "a waived check's clock must be defined" with scenarios {
   })
 }
 
-test "the help covers the count and --strict" with scenarios {
+test "the help covers the count, --strict, patterns and false paths" with scenarios {
   with_tool(() => {
     help = run_command("--help").stdout
     expect help.contains("checks N") and help.contains("--strict")
+    expect help.contains("falsepath START END") and help.contains("* matches any run")
   })
 }
