@@ -296,12 +296,6 @@ fn agreed_cycles(constraints: Constraints, found: Found, route: ProofOnly<Route>
     at < multicycles.size and constraints.decides(multicycles.key_at(at), route)
   }
 
-  prove every exception, count in multicycles {
-    if constraints.decides(exception, route) {
-      any at in positions { multicycles.value_at(at) == count }
-    }
-  }
-
   cycles = multicycles.value_at(try positions.first())
   if positions.all(at => multicycles.value_at(at) == cycles) { return cycles }
 

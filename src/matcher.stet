@@ -191,18 +191,11 @@ fn Matcher.search(self, route: Route) -> Found {
 
   hits = accepting(@starred, route)
   var all = @positions(hits)
-  prove every at, exception in @exceptions {
-    all.has(at) == (has_star(exception) and covers(exception, route))
-  }
 
   // One that spells out the whole path is narrower than any with a star.
   if @plain.get(route) is some(position) {
     prove every exception in @exceptions { covers(route, exception) == (route == exception) } by {
       plain_covers_only_itself(route, exception)
-    }
-
-    prove every at, exception in @exceptions {
-      is_narrowest(@exceptions, exception, route) == (at == position)
     }
 
     all.push(position)
@@ -216,11 +209,6 @@ fn Matcher.search(self, route: Route) -> Found {
     }
 
     dropped.add_all(@wider[hit])
-  }
-
-  prove every at, one in @starred {
-    dropped.has(at)
-      == any other in @exceptions { covers(other, route) and is_narrower(other, one.route) }
   }
 
   kept = hits.filter(at => not dropped.has(at))

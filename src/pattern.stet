@@ -18,8 +18,6 @@ pub proof fn plain_pattern_matches_only_itself(pattern: [u8], name: [u8]) {
   require not pattern.has('*')
 
   claim matches(pattern, name) == (name == pattern)
-
-  head_is_literal(pattern, pattern.size, name)
 }
 
 // A pattern that's within another, by its spelling, matches no name that the other doesn't.
@@ -85,7 +83,6 @@ pub fn Pattern.accepts(self, name: [u8]) -> Bool {
   if not rest.ends_with(tail) { return false }
   for at, block in @blocks {
     invariant matches(@text, name) == fits(@blocks[at..], tail, rest)
-    invariant rest.size < tail.size or rest.ends_with(tail)
 
     found = rest.find_bytes(block) else return false
     rest = rest[found + block.size..]

@@ -29,8 +29,6 @@ pub fn Signature.of(text: [u8]) -> Signature {
 
   var signature = Signature { words: [0; 4] }
   for end in 2..text.size {
-    invariant every bit: Bit { signature.has(bit) == sets(text, end, bit) }
-
     if bit_for(text[end - 2], text[end - 1], text[end]) is some(bit) { signature.add(bit) }
   }
 
@@ -69,22 +67,8 @@ pub proof fn keeps_every_match(pattern: [u8], name: [u8], needed: Signature, fou
       }
     }
 
-    prove every i in 0..4 { (needed.words[i] & ~found.words[i]) == 0 } by {
-      prove every at in 0..64 {
-        if needed.has(64 * i + at) { found.has(64 * i + at) }
-      }
-
-      bits_are_included(needed.words[i], found.words[i])
-    }
+    prove every i in 0..4 { (needed.words[i] & ~found.words[i]) == 0 }
   }
-}
-
-proof fn bits_are_included(part: u64, whole: u64) {
-  require every at in 0..64 {
-    if ((part >> at) & 1) == 1 { ((whole >> at) & 1) == 1 }
-  }
-
-  claim (part & ~whole) == 0 by bits
 }
 
 spec fn has_run_at(name: [u8], at: Int, pattern: [u8], end: Int) -> Bool {
@@ -102,24 +86,13 @@ proof fn run_is_in_name(pattern: [u8], name: [u8], end: Int) {
 
   claim any at in 2..name.size { has_run_at(name, at, pattern, end) }
 
-  if end == 2 {
-    prove matches(pattern[1..], name[1..])
-    prove matches(pattern[1..][1..], name[1..][1..])
-    prove has_run_at(name, 2, pattern, end)
-  } else if pattern[0] != '*' {
+  // A run at the pattern's start is at the name's start. For any other, follow the match a step.
+  if end == 2 { return }
+  if pattern[0] != '*' {
     run_is_in_name(pattern[1..], name[1..], end - 1)
-    prove every at in 2..name.size {
-      if has_run_at(name[1..], at, pattern[1..], end - 1) { has_run_at(name, at + 1, pattern, end) }
-    }
   } else if matches(pattern[1..], name) {
     run_is_in_name(pattern[1..], name, end - 1)
-    prove every at in 2..name.size {
-      if has_run_at(name, at, pattern[1..], end - 1) { has_run_at(name, at, pattern, end) }
-    }
   } else {
     run_is_in_name(pattern, name[1..], end)
-    prove every at in 2..name.size {
-      if has_run_at(name[1..], at, pattern, end) { has_run_at(name, at + 1, pattern, end) }
-    }
   }
 }

@@ -14,6 +14,7 @@ proof fn plain_covers_only_itself(exception: Route, route: Route) {
 proof fn covering_is_transitive(outer: Route, inner: Route, route: Route) {
   claim if covers(outer, inner) and covers(inner, route) { covers(outer, route) }
 
+  // It holds of the starts and of the ends.
   matching_is_transitive(outer.start, inner.start, route.start)
   matching_is_transitive(outer.end, inner.end, route.end)
 }

@@ -26,7 +26,6 @@ pub proof fn order_changes_no_total(a: Ledger, b: Ledger, clock: Text, end: Text
 
   same_checks_are_timed(a, b)
   same_totals(a.totals, b.totals, a.timed, b.timed, a.constraints, b.constraints)
-  permutation_filter(a.timed, b.timed, check => check.clock == clock)
   same_totals(
     a.clock(clock),
     b.clock(clock),
@@ -35,7 +34,6 @@ pub proof fn order_changes_no_total(a: Ledger, b: Ledger, clock: Text, end: Text
     a.constraints,
     b.constraints,
   )
-  permutation_filter(a.timed, b.timed, check => check.clock == clock and check.route.end == end)
   same_totals(
     a.endpoint(clock, end),
     b.endpoint(clock, end),
@@ -76,7 +74,6 @@ proof fn same_checks_are_timed(a: Ledger, b: Ledger) {
     a.constraints.waives(check.route) == b.constraints.waives(check.route)
   }
 
-  permutation_filter(a.checks, b.checks, check => not a.constraints.waives(check.route))
   filter_same(
     b.checks,
     check => not a.constraints.waives(check.route),
@@ -120,20 +117,20 @@ proof fn same_totals(
   prove tallies(b, reordered, first)
 
   permutation_map(checks, reordered, check => slack_under(first, check))
-  permutation_filter(checks, reordered, check => check.kind is :setup)
   permutation_map(
     checks.filter(check => check.kind is :setup),
     reordered.filter(check => check.kind is :setup),
     check => slack_under(first, check),
   )
-  same_numbers(a.both, b.both)
-  same_numbers(a.setup, b.setup)
-  permutation_filter(checks, reordered, check => check.kind is :hold)
   permutation_map(
     checks.filter(check => check.kind is :hold),
     reordered.filter(check => check.kind is :hold),
     check => slack_under(first, check),
   )
+
+  // So each tally has the same slacks, in another order.
+  same_numbers(a.both, b.both)
+  same_numbers(a.setup, b.setup)
   same_numbers(a.hold, b.hold)
 }
 

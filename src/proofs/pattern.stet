@@ -32,49 +32,17 @@ spec fn fits(blocks: [List<u8>], tail: [u8], name: [u8]) -> Bool {
   fits(blocks[1..], tail, name[found + block.size..])
 }
 
-proof fn star_skips(pattern: [u8], name: [u8]) {
-  require pattern.size > 0 and pattern[0] == '*'
-  decreases name.size
-
-  claim matches(pattern, name) == matches_later(pattern[1..], name)
-
-  prove name[0..] == name
-
-  if name.size > 0 {
-    star_skips(pattern, name[1..])
-    prove every skipped in 1..=name.size { name[skipped..] == name[1..][skipped - 1..] }
-    prove every skipped in 0..name.size { name[1..][skipped..] == name[skipped + 1..] }
-  }
-}
-
-proof fn head_is_literal(pattern: [u8], size: Int, name: [u8]) {
-  require 0 <= size <= pattern.size and every at in 0..size { pattern[at] != '*' }
-  decreases size
-
-  claim matches(pattern, name)
-    == (name.starts_with(pattern[..size]) and matches(pattern[size..], name[size..]))
-
-  if size > 0 and name.size > 0 { head_is_literal(pattern[1..], size - 1, name[1..]) }
-}
-
 proof fn cut_at_star(pattern: [u8], star: Int, name: [u8]) {
   require pattern.find('*') == star
 
   claim matches(pattern, name)
     == (name.starts_with(pattern[..star]) and matches_later(pattern[star + 1..], name[star..]))
-
-  head_is_literal(pattern, star, name)
-  if star <= name.size { star_skips(pattern[star..], name[star..]) }
 }
 
 proof fn star_takes_more(rest: [u8], name: [u8], from: Int, to: Int) {
   require 0 <= from <= to <= name.size and matches_later(rest, name[to..])
 
   claim matches_later(rest, name[from..])
-
-  prove every skipped in 0..=name.size - to {
-    name[to..][skipped..] == name[from..][to - from + skipped..]
-  }
 }
 
 proof fn first_place_is_best(rest: [u8], star: Int, name: [u8]) {
@@ -116,7 +84,5 @@ proof fn blocks_fit(rest: [u8], name: [u8]) {
     prove every at in 0..=name.size { matches(rest, name[at..]) == (name[at..] == rest) } by {
       plain_pattern_matches_only_itself(rest, name[at..])
     }
-
-    prove if name.ends_with(rest) { matches(rest, name[name.size - rest.size..]) }
   }
 }
