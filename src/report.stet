@@ -93,15 +93,22 @@ pub fn render(ledger: Ledger) -> Text {
   claim result.ends_with(verdict(ledger, ranked.size))
 
   violators = ranking.violators(ledger)
-  [
+  paragraphs([
     endpoint_table(violators),
     clock_table(ledger),
     exception_table(ledger),
     warnings(ledger),
     verdict(ledger, violators.size),
-  ]
-    .filter(section => not section.is_empty())
-    .join("\n")
+  ])
+}
+
+// Joins the sections that aren't empty, with a blank line between them.
+fn paragraphs(sections: [Text]) -> Text {
+  claim every section in sections { result.contains(section) }
+  claim if sections.first() is some(first) { result.starts_with(first) }
+  claim if sections.last() is some(last) { result.ends_with(last) }
+
+  sections.filter(section => not section.is_empty()).join("\n")
 }
 
 fn cells(tally: Tally) -> List<Text> {
