@@ -198,7 +198,15 @@ fn multicycle_rows(ledger: Ledger) -> List<List<Text>> {
   }
 
   starred = ledger.constraints.multicycles.filter((route, _) => has_star(route))
-  starred.keys().sorted().map(route => multicycle_row(route, ledger))
+  routes = starred.keys().sorted()
+
+  // These two steps keep the proof quick.
+  prove every route in routes { ledger.constraints.multicycles.has(route) }
+  prove every route, _ in ledger.constraints.multicycles {
+    not has_star(route) or routes.has(route)
+  }
+
+  routes.map(route => multicycle_row(route, ledger))
 }
 
 fn multicycle_row(route: Route, ledger: Ledger) -> List<Text> {
