@@ -53,7 +53,7 @@ If there are any false paths, or multicycles with a `*`, a table of just those f
 
 Multicycles come first, and each kind is sorted by start and then end, in byte order. Checks is how many checks a multicycle decides, or how many a false path matches, so one check may count in several rows.
 
-Two million checks with 200 patterns take 2 to 3 seconds, or about 10 if nearly every pattern matches, or nearly matches, every check. Each pattern is tried on every check and on every other pattern of its kind, so many thousands of them are slow. Exceptions with no `*` are looked up, and there can be millions.
+Two million checks with 200 patterns take 2 to 3 seconds, or 8 to 14 if nearly every pattern matches, or nearly matches, every check. Each pattern is tried on every check and on every other pattern of its kind, so many thousands of them are slow. Exceptions with no `*` are looked up, and there can be millions.
 
 ### False paths
 A false path waives every setup and hold check that it matches, whatever multicycles match too. It may be repeated. A waived check has no slack, and isn't in the endpoint or clock tables. It still counts toward `checks N`, and its clock must still be defined. Every other check is timed.
