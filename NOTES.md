@@ -1,18 +1,23 @@
 # Notes
 
+## Open question
+- What should `--keep-going` say when lines were left out and every timed check passes? Its ticket asks for a report on the remaining lines, which would be a PASS, but rule 6 forbids that, since a line that was left out may be a violation. So the report is printed, its verdict is `FAIL: 0 of 3 checks failed, but 1 line was left out`, and the exit code is 1.
+
 ## Rules that must always hold
 1. A multicycle exception of N moves the setup edge N periods later and the hold edge N − 1, never the same amount. It moves no check that it doesn't match.
 2. An endpoint's total is the sum of its failing checks. A passing check never adds to a total.
 3. A clock's total is the sum of its endpoints' totals, and the design's is the sum of its clocks'.
 4. An endpoint's worst slack is never greater than the slack of any one of its checks.
 5. Every failing endpoint is listed once, and the one that misses by most comes first.
-6. A design never passes while a timed check fails, while no check is timed, or because a check was skipped. Waiving isn't skipping.
-7. A run that states its count gets a verdict only if it has exactly that many checks, and no file of it stops in the middle of a line.
+6. A design never passes while a timed check fails, while no check is timed, or because a check was skipped. Waiving isn't skipping, but leaving a line out is.
+7. A run that states its count gets a verdict only if it has exactly that many checks, counting lines that were left out, and no file of it stops in the middle of a line.
 8. No file's checks are counted twice.
 9. With `--strict`, a run gets a verdict only if every exception matches a check. A false path is an exception too.
-10. Every check is either timed or waived, once. It's waived exactly when a false path matches it, and the verdict says how many were.
+10. Every check that isn't left out is either timed or waived, once. It's waived exactly when a false path matches it, and the verdict says how many were.
 11. A timed check's edges move only by the count that all its narrowest matching multicycles agree on, and not at all if none matches.
 12. The order of lines and files never changes a report.
+13. A line is left out only with `--keep-going`, and only if it's a setup or hold line with the wrong number of words or a bad time. A line that can be understood is never left out.
+14. A report's warning counts each line that was left out, once. Such a line is in no table and matches no exception.
 
 ## Other rules
 - A slack of exactly 0 passes.
@@ -30,6 +35,8 @@
 - Periods and cycle counts are at least 1. Times may be negative. A number, slack or total that doesn't fit in a signed 64-bit integer is an error. A waived check has no slack, so only its own numbers have to fit.
 - Lines end in LF or CR LF, and a file may begin with a byte-order mark.
 - A file that has only a byte-order mark isn't empty, so a run that states its count refuses it.
-- Only the first error is reported. A file that stops in the middle of a line comes before a wrong count, and of counts that differ, the error names the first that's wrong.
+- A line is left out whatever its clock is, even one that isn't defined. If no check remains, the verdict is that there are no checks.
+- Lines that were left out are named even if another error then stops the run, and before it. A line that can't be understood, or a definition that conflicts, stops the reading, so no line after it is named.
+- Of the errors that stop a run, only the first is reported. A file that stops in the middle of a line comes before a wrong count, and of counts that differ, the error names the first that's wrong.
 - A file that changes while it's being read is an error, and so is one that standard input is redirected from. A change is noticed by the file's size and modification time, so a pipe has no such check.
 - Two names are the same file if they have the same device and inode when they're opened. That goes for pipes, devices and empty files too. A copy is a different file, and so is one that takes over a name between two reads.
