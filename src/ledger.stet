@@ -16,6 +16,7 @@ pub type Ledger {
   pub readonly totals: Totals,
   pub readonly domains: Map<Text, Domain>,  // by clock, for the clocks that have a check
   pub readonly waived: Size,                // how many checks a false path has matched
+  pub readonly left_out: Size,              // how many check lines couldn't be understood
   multicycles: Reach,
   false_paths: Reach,
   pub readonly checks: ProofOnly<List<Check>>,  // every check that was added
@@ -87,7 +88,7 @@ pub type Refusal =
 
 pub fn Ledger.new(take constraints: Constraints) -> Ledger {
   claim identical(result.constraints, constraints)
-  claim result.checks.is_empty()
+  claim result.checks.is_empty() and result.left_out == 0
   claim result.domains.is_empty() and result.totals.both.checks == 0
 
   multicycles = Reach(constraints.multicycles.keys())
@@ -97,6 +98,7 @@ pub fn Ledger.new(take constraints: Constraints) -> Ledger {
     totals: Totals(),
     domains: Map(),
     waived: 0,
+    left_out: 0,
     multicycles,
     false_paths,
     checks: proof_only([]),
@@ -130,7 +132,7 @@ pub fn Ledger.add(edit self, check: Check) -> ignorable Int? fails Refusal {
   }
 
   claim if fails { identical(self, before) } else { @checks == before.checks + [check] }
-  claim identical(@constraints, before.constraints)
+  claim identical(@constraints, before.constraints) and @left_out == before.left_out
   claim if succeeds and result is none {
     identical(@totals, before.totals) and identical(@domains, before.domains)
   }
@@ -174,6 +176,13 @@ pub fn Ledger.add(edit self, check: Check) -> ignorable Int? fails Refusal {
 
   @time(check, matches, slack)
   slack
+}
+
+// Counts a check whose line couldn't be understood. It's in no total, and matches no exception.
+pub fn Ledger.leave_out(edit self) {
+  claim identical(self, Ledger { ..old self, left_out: old @left_out + 1 })
+
+  @left_out += 1
 }
 
 // The exceptions that match one check.
@@ -308,14 +317,19 @@ fn agreed_cycles(constraints: Constraints, found: Found, route: ProofOnly<Route>
   fail :disagreement(rivals[0], other)
 }
 
-// A run with no timed checks has shown nothing, so it doesn't meet timing.
+// A run with no timed checks has shown nothing, so it doesn't meet timing. Nor does one that left
+// a line out, since that check may fail.
 pub fn Ledger.meets_timing(self) -> Bool {
   claim result
-    == (@totals.both.slacks.size > 0 and every slack in @totals.both.slacks { slack >= 0 })
+    == (@left_out == 0
+      and @totals.both.slacks.size > 0
+      and every slack in @totals.both.slacks { slack >= 0 })
   claim result
-    == (@timed.size > 0 and every check in @timed { slack_under(@constraints, check) >= 0 })
+    == (@left_out == 0
+      and @timed.size > 0
+      and every check in @timed { slack_under(@constraints, check) >= 0 })
 
-  @totals.both.checks > 0 and @totals.both.failing == 0
+  @left_out == 0 and @totals.both.checks > 0 and @totals.both.failing == 0
 }
 
 // How many timed checks this multicycle has decided, alone or with others of the same count.

@@ -243,7 +243,18 @@ fn unmatched_messages(noun: Str, exceptions: [Route]) -> List<Text> {
 }
 
 fn warnings(ledger: Ledger) -> Text {
-  unused_exception_messages(ledger).map(message => "Warning: {message}\n").join("")
+  claim if ledger.left_out == 1 { result.ends_with("Warning: 1 line was left out\n") }
+  claim if ledger.left_out > 1 {
+    result.ends_with("Warning: {ledger.left_out} lines were left out\n")
+  }
+
+  unused = unused_exception_messages(ledger).map(message => "Warning: {message}\n").join("")
+  if ledger.left_out == 0 { return unused }
+  unused + "Warning: {left_out_message(ledger.left_out)}\n"
+}
+
+fn left_out_message(lines: Int) -> Text {
+  if lines == 1 { "1 line was left out" } else { "{lines} lines were left out" }
 }
 
 fn verdict(ledger: Ledger, failing_endpoints: Int) -> Text {
@@ -261,6 +272,10 @@ fn outcome(ledger: Ledger, failing_endpoints: Int) -> Text {
   if ledger.meets_timing() { return "PASS: 0 of {checks} failed" }
   if all.checks == 0 {
     return if ledger.waived == 0 { "FAIL: there are no checks" } else { "FAIL: no check was timed" }
+  }
+
+  if all.failing == 0 {
+    return "FAIL: 0 of {checks} failed, but {left_out_message(ledger.left_out)}"
   }
 
   endpoints = counted(failing_endpoints, "endpoint")

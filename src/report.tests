@@ -1,7 +1,9 @@
 import ./loading { Source }
 
-fn report_of(text: Str) -> Text {
-  render(loading.load([Source { name: "in", contents: copy text.bytes }]))
+fn report_of(text: Str, left_out: Int = 0) -> Text {
+  var ledger = loading.load([Source { name: "in", contents: copy text.bytes }])
+  for _ in 0..left_out { ledger.leave_out() }
+  render(ledger)
 }
 
 test "a failing run lists its endpoints, then its totals, then the verdict" {
@@ -68,6 +70,25 @@ test "the verdict ends with how many checks were waived, if any were" {
     .ends_with("\nFAIL: 1 of 1 check failed at 1 endpoint, WNS -5 ps, TNS -5 ps, 2 waived\n")
   expect report_of("clock c 1\nfalsepath a *\nhold c b y 0 0").ends_with("1 check failed\n")
   expect report_of("falsepath a *").ends_with("\nFAIL: there are no checks\n")
+}
+
+test "the last warning counts the lines that were left out, and the rest is unchanged" {
+  run = "clock c 100\nfalsepath x y\nsetup c a z 5 0\n"
+  unused = "Warning: no check matches the false path from x to y\n"
+  (lines, warning) = each((1, "1 line was left out"), (1000, "1000 lines were left out"))
+  expect report_of(run, left_out: lines)
+    == report_of(run).replace(unused, "{unused}Warning: {warning}\n")
+}
+
+test "a run that left a line out doesn't pass, even if its other checks do" {
+  run = "clock c 100\nsetup c a z 0 0\n"
+  expect report_of(run, left_out: 1)
+    .ends_with("\nFAIL: 0 of 1 check failed, but 1 line was left out\n")
+  expect report_of("{run}falsepath b *\nhold c b z 0 9", left_out: 2)
+    .ends_with("\nFAIL: 0 of 1 check failed, but 2 lines were left out, 1 waived\n")
+  expect report_of("{run}falsepath * *", left_out: 1)
+    .ends_with("\nFAIL: no check was timed, 1 waived\n")
+  expect report_of("", left_out: 1).ends_with("\nFAIL: there are no checks\n")
 }
 
 test "a name can't send escape codes to the terminal" {
