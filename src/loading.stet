@@ -3,7 +3,7 @@
 import system
 import ./constraints { Conflict, Constraints }
 import ./ledger { Ledger, Multicycle, Refusal, slack_under }
-import ./statements { CheckCount, Malformed, Statement, Words, spells, words_of }
+import ./statements { CheckCount, Malformed, Statement, Words, is_bad_check, spells, words_of }
 import ./timing { Check, Cycles, Period, Route }
 
 const byte_order_mark: [u8] = [0xef, 0xbb, 0xbf]
@@ -32,6 +32,8 @@ table Problem.message(self) -> LogLine {
   :unfinished_line                    => "this line may have been cut short, as it doesn't end in LF or CR LF"
   :wrong_count(stated, found)         => "this line's count of checks is {stated}, but the run has {found}"
 }
+
+fn Problem.is_bad_check(self) -> Bool { self is :malformed(malformed) and malformed.is_bad_check() }
 
 fn shown(multicycle: Multicycle) -> LogLine {
   system.unquoted_line(
@@ -64,9 +66,9 @@ pub spec fn is_check(words: Words) -> Bool {
     and words[0] != "falsepath"
 }
 
-// Whether these lines have just these checks, in this order.
+// Whether these lines have just these checks, in this order, apart from any bad ones.
 pub spec fn has_checks(lines: [Words], checks: [Check]) -> Bool {
-  check_lines = lines.filter(words => is_check(words))
+  check_lines = lines.filter(words => is_check(words) and not is_bad_check(words))
   check_lines.size == checks.size
     and every i, check in checks { spells(check_lines[i], :check(check)) }
 }
@@ -103,10 +105,13 @@ pub spec fn is_finished(source: Source) -> Bool {
   source.contents.is_empty() or source.contents.last() == '\n'
 }
 
-// Whether each line is empty or a statement, so that none was passed over.
-pub spec fn are_understood(lines: [Words]) -> Bool {
+// Whether each line is empty, a statement or a bad check that may be left out, so that no other was
+// passed over.
+pub spec fn are_understood(lines: [Words], keep_going: Bool) -> Bool {
   every words in lines {
-    words.is_empty() or any statement: Statement { spells(words, statement) }
+    words.is_empty()
+      or (keep_going and is_bad_check(words))
+      or any statement: Statement { spells(words, statement) }
   }
 }
 
@@ -122,16 +127,26 @@ pub spec fn all_pass(lines: [Words], constraints: Constraints) -> Bool {
 }
 
 // One bad line fails the whole load, since a verdict that leaves out a check can't be trusted.
+// With `keep_going`, a bad check line is passed to `on_left_out` instead, and the ledger counts it
+// and can't meet timing.
 // The sources are read twice, so that a clock or an exception may come after its checks.
-pub fn load(sources: [Source]) -> Ledger fails LoadError {
+pub fn load(
+  sources: [Source],
+  keep_going: Bool = false,
+  on_left_out: fn(LoadError) = ignore,
+) -> Ledger fails LoadError {
   claim if succeeds { has_constraints(all_lines(sources), result.constraints) }
   claim if succeeds { has_checks(all_lines(sources), result.checks) }
-  claim if succeeds { are_understood(all_lines(sources)) }
+  claim if succeeds { are_understood(all_lines(sources), keep_going) }
+  claim if succeeds {
+    result.left_out == all_lines(sources).count(words => is_bad_check(words))
+  }
 
   // A run that states its count has exactly that many checks, and no source stops inside a line.
   claim every count: CheckCount {
     if succeeds and states_count(all_lines(sources), count) {
-      result.checks.size == count and every source in sources { is_finished(source) }
+      result.checks.size + result.left_out == count
+        and every source in sources { is_finished(source) }
     }
   }
 
@@ -140,7 +155,7 @@ pub fn load(sources: [Source]) -> Ledger fails LoadError {
     every source in sources { all_pass(lines_of(source), result.constraints) }
   }
 
-  (constraints, counts) = read_definitions(sources)
+  (constraints, counts) = read_definitions(sources, keep_going, on_left_out)
 
   // This comes before the checks, since a cut is the likely cause of any other error in them.
   if not counts.is_empty() { require_finished_lines(sources) }
@@ -156,16 +171,19 @@ pub fn load(sources: [Source]) -> Ledger fails LoadError {
     }
   }
 
-  require_count(counts, ledger.totals.both.checks + ledger.waived)
+  require_count(counts, ledger.totals.both.checks + ledger.waived + ledger.left_out)
   prove every count: CheckCount {
     if states_count(all_lines(sources), count) {
-      not counts.is_empty() and count == ledger.checks.size
+      not counts.is_empty() and count == ledger.checks.size + ledger.left_out
     }
   }
 
   proof no_failure_is_missed(sources, ledger)
   ledger
 }
+
+// For a caller of `load` that only wants the count of lines that were left out.
+pub fn ignore(_error: LoadError) {}
 
 proof fn no_failure_is_missed(sources: [Source], ledger: Ledger) {
   require has_checks(all_lines(sources), ledger.checks)
@@ -204,23 +222,32 @@ fn require_count(counts: [StatedCount], found: Int) fails LoadError {
   }
 }
 
-fn read_definitions(sources: [Source]) -> (Constraints, List<StatedCount>) fails LoadError {
+fn read_definitions(
+  sources: [Source],
+  keep_going: Bool,
+  on_left_out: fn(LoadError),
+) -> (Constraints, List<StatedCount>) fails LoadError {
   claim if succeeds { has_constraints(all_lines(sources), result.0) }
   claim if succeeds { has_counts(all_lines(sources), result.1) }
-  claim if succeeds { are_understood(all_lines(sources)) }
+  claim if succeeds { are_understood(all_lines(sources), keep_going) }
 
   var constraints = Constraints(), counts = List<StatedCount>()
   for at, source in sources {
     invariant has_constraints(all_lines(sources[..at]), constraints)
     invariant has_counts(all_lines(sources[..at]), counts)
-    invariant are_understood(all_lines(sources[..at]))
+    invariant are_understood(all_lines(sources[..at]), keep_going)
 
     for index, line in source.lines() {
       invariant has_constraints(all_lines(sources[..at]) + lines_of(source)[..index], constraints)
       invariant has_counts(all_lines(sources[..at]) + lines_of(source)[..index], counts)
-      invariant are_understood(lines_of(source)[..index])
+      invariant are_understood(lines_of(source)[..index], keep_going)
 
-      count = define(edit constraints, line) catch problem { fail source.error_at(index, problem) }
+      count = define(edit constraints, line) catch problem {
+        if not (keep_going and problem.is_bad_check()) { fail source.error_at(index, problem) }
+        on_left_out(source.error_at(index, problem))
+        continue
+      }
+
       if count is some(checks) {
         counts.push(StatedCount { checks, source: source.name, line: index + 1 })
       }
@@ -243,7 +270,7 @@ fn Source.error_at(self, index: Size, problem: Problem) -> LoadError {
 
 // Keeps the line's clock or exception, or returns its count of checks, if it has one.
 fn define(edit constraints: Constraints, line: [u8]) -> CheckCount? fails Problem {
-  claim if succeeds { are_understood([words_of(line)]) }
+  claim if succeeds { are_understood([words_of(line)], keep_going: false) }
   claim if succeeds {
     every count: CheckCount { (result == count) == spells(words_of(line), :count(count)) }
   }
@@ -284,19 +311,30 @@ fn define(edit constraints: Constraints, line: [u8]) -> CheckCount? fails Proble
   none
 }
 
-// Counts the line's check, if it has one.
+// Counts the line's check, if it has one. Only a run that keeps going gets here with a bad one.
 fn charge(edit ledger: Ledger, line: [u8]) fails Problem {
   spec before = (old ledger).checks
+  spec has_check = is_check(words_of(line)) and not is_bad_check(words_of(line))
 
   claim identical(ledger.constraints, (old ledger).constraints)
-  claim if succeeds and not is_check(words_of(line)) { ledger.checks == before }
-  claim if succeeds and is_check(words_of(line)) {
+  claim if succeeds {
+    ledger.left_out == old ledger.left_out + Int(is_bad_check(words_of(line)))
+  }
+
+  claim if succeeds and not has_check { ledger.checks == before }
+  claim if succeeds and has_check {
     ledger.checks.last() is some(check)
       and ledger.checks == before + [check]
       and spells(words_of(line), :check(check))
   }
 
-  if parse(line) is some(:check(check)) {
+  statement = parse(line) catch problem {
+    if not problem.is_bad_check() { fail problem }
+    ledger.leave_out()
+    return
+  }
+
+  if statement is some(:check(check)) {
     _ = ledger.add(check) catch e { fail :refused(e) }
   }
 }

@@ -83,6 +83,70 @@ test "with a count, even a source that has no checks must end its last line" {
     == "bad:2: this line may have been cut short, as it doesn't end in LF or CR LF"
 }
 
+// The errors that a load which keeps going passes over, and then its own error or its counts.
+fn kept_going(contents: [u8]) -> List<Text> {
+  sources = [source("good", "clock core 10\n"), Source { name: "bad", contents: copy contents }]
+  var said = List<Text>()
+  ledger = load(sources, keep_going: true, on_left_out: e => said.push("{e}")) catch e {
+    return said + ["stopped at {e}"]
+  }
+
+  said + ["{ledger.totals.both.checks} timed, {ledger.left_out} left out"]
+}
+
+test "a bad check line is left out, with the error that would have stopped the load" {
+  kind = each("setup", "hold", " \thold")
+  fields = each(
+    "",
+    "core a b 1",
+    "core a b 1 2 ps",
+    "core a #b 1 2",
+    "core a b INF 2",
+    "core a b 1 N/A\r",
+    "core a b 1.5 2.5",
+    "core a b 9223372036854775808 0",
+    "core a b 0 -9223372036854775809",
+    "undefined a b INF 2",
+  )
+  run = "hold core a b 1 1\n{kind} {fields}\nhold core a b 1 1\n"
+  expect kept_going(run) == [error_of(run), "2 timed, 1 left out"]
+}
+
+test "a check that can be understood isn't left out" {
+  time = each("9223372036854775807", "-9223372036854775808", "+1", "-0", "0".repeat(30))
+  expect kept_going("hold core INF N/A {time} {time} # INF\r\n") == ["1 timed, 0 left out"]
+}
+
+test "any other error stops a load that keeps going" {
+  run = each(
+    "Setup core a b INF 2",
+    "setup# core a b INF 2",
+    "checks INF",
+    "clock io",
+    "clock core 11",
+    "multicycle a b INF",
+    "falsepath a",
+    "setup core a b 1 2\rsetup core a b 9 2",
+    "setup io a b 1 2",
+    "setup core a b -9223372036854775808 1",
+    "multicycle x * 2\nmulticycle * y 3\nhold core x y 1 1",
+  )
+  expect kept_going(run) == ["stopped at {error_of(run)}"]
+  expect kept_going(concat(["setup core a b INF ", [0xff]]))
+    == ["stopped at bad:1: the line isn't UTF-8"]
+}
+
+test "a line that's left out counts toward a run's count, and still has to be finished" {
+  left_out = "bad:2: expected setup or hold, then CLOCK START END ARRIVAL REQUIRED"
+  expect kept_going("checks 2\nhold\nhold core a b 1 1\n") == [left_out, "1 timed, 1 left out"]
+  expect kept_going("checks 1\nhold\nhold core a b 1 1\n")
+    == [left_out, "stopped at bad:1: this line's count of checks is 1, but the run has 2"]
+  expect kept_going("checks 1\nhold") == [
+    left_out,
+    "stopped at bad:2: this line may have been cut short, as it doesn't end in LF or CR LF",
+  ]
+}
+
 type Required = Int where 0 <= it <= 120
 type Line = check(Required) | comment | blank
 type Lines = List<Line> where it.size <= 4

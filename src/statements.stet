@@ -27,6 +27,9 @@ pub table Malformed | message: LogLine {
   bad_time          | "a time must be a whole number of picoseconds that fits in 64 bits"
 }
 
+// Whether this is a setup or hold line with the wrong number of words, or a bad time.
+pub fn Malformed.is_bad_check(self) -> Bool { self is :check_fields | :bad_time }
+
 pub type Words = List<List<u8>>
 
 // The words of a line, without its comment.
@@ -62,6 +65,17 @@ pub spec fn spells(words: Words, statement: Statement) -> Bool {
   }
 }
 
+spec fn is_time(word: [u8]) -> Bool {
+  parsed_int(word) is some(time) and Int.min_value() <= time <= Int.max_value()
+}
+
+// Whether these words begin as a check does, but are too few or too many, or have a bad time.
+pub spec fn is_bad_check(words: Words) -> Bool {
+  words.size > 0
+    and (words[0] == "setup" or words[0] == "hold")
+    and not (words.size == 6 and is_time(words[4]) and is_time(words[5]))
+}
+
 // Returns none for a line that's blank or only a comment.
 pub fn parse(line: [u8]) -> Statement? fails Malformed {
   claim if succeeds { (result is none) == words_of(line).is_empty() }
@@ -69,6 +83,11 @@ pub fn parse(line: [u8]) -> Statement? fails Malformed {
   claim every statement: Statement {
     if spells(words_of(line), statement) and not line.trim().has('\r') { succeeds }
   }
+
+  claim (fails :check_fields or fails :bad_time)
+    == (is_bad_check(words_of(line))
+      and not line.trim().has('\r')
+      and every word in words_of(line) { is_utf8(word) })
 
   // If lines ended in a bare CR, one comment would hide every check after it.
   if line.trim().has('\r') { fail :carriage_return }
