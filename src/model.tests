@@ -140,7 +140,7 @@ fn warning_lines(noun: Str, spans: [Span], all_rows: [Row]) -> List<Text> {
     .map(span => "Warning: no check matches the {noun} from {span.0} to {span.1}")
 }
 
-fn expected_lines(all_rows: [Row], exceptions: Exceptions) -> List<Text> {
+fn expected_lines(all_rows: [Row], exceptions: Exceptions, left_out: Int = 0) -> List<Text> {
   rows = all_rows.filter(row => not is_waived(row, exceptions))
   endpoints = endpoint_lines(rows, exceptions)
   var lines = List<Text>()
@@ -158,6 +158,8 @@ fn expected_lines(all_rows: [Row], exceptions: Exceptions) -> List<Text> {
   lines.append(exception_lines(all_rows, rows, exceptions))
   lines.append(warning_lines("multicycle exception", exceptions.multicycles.keys(), all_rows))
   lines.append(warning_lines("false path", exceptions.false_paths.keys(), all_rows))
+  omission = if left_out == 1 { "1 line was left out" } else { "{left_out} lines were left out" }
+  if left_out > 0 { lines.push("Warning: {omission}") }
 
   missed = misses(rows, exceptions)
   checks = if rows.size == 1 { "1 check" } else { "{rows.size} checks" }
@@ -168,6 +170,8 @@ fn expected_lines(all_rows: [Row], exceptions: Exceptions) -> List<Text> {
     )
   } else if all_rows.is_empty() {
     lines.push("FAIL: there are no checks")
+  } else if rows.size > 0 and left_out > 0 {
+    lines.push("FAIL: 0 of {checks} failed, but {omission}")
   } else {
     lines.push(
       if rows.is_empty() { "FAIL: no check was timed" } else { "PASS: 0 of {checks} failed" }
@@ -182,10 +186,15 @@ fn expected_lines(all_rows: [Row], exceptions: Exceptions) -> List<Text> {
 }
 
 // The report's lines, without padding or blank lines.
-fn reported_lines(input: [Text], lines_per_source: Int, ending: Str = "") -> List<Text> {
+fn reported_lines(
+  input: [Text],
+  lines_per_source: Int,
+  ending: Str = "",
+  keep_going: Bool = false,
+) -> List<Text> {
   sources = input.chunks(lines_per_source)
     .map(lines => Source { name: "in", contents: concat([lines.join("\n"), ending]) })
-  text = report.render(loading.load(sources))
+  text = report.render(loading.load(sources, keep_going))
   text.lines().filter(line => not line.is_empty()).map(line => line.words().list().join(" "))
 }
 
@@ -202,6 +211,7 @@ fn expect_report(rows: [Row], exceptions: Exceptions) {
   input = input_lines(rows, exceptions)
   expected = expected_lines(rows, exceptions)
   expect reported_lines(input, input.size) == expected
+  expect reported_lines(input, input.size, keep_going: true) == expected
   expect reported_lines(input.reversed(), input.size) == expected
   expect reported_lines(input, 2) == expected
 
@@ -256,4 +266,50 @@ test "the report matches the model with overlapping patterns and false paths" (
   expect_model(rows, exceptions)
   for (start, end) in false_paths { exceptions.false_paths.add((start.label, end.label)) }
   expect_model(rows, exceptions)
+}
+
+// What a timing tool may write in place of a check's two times.
+table Damage  | times: Str {
+  infinite    | "INF 0"
+  unavailable | "0 N/A"
+  too_large   | "0 9223372036854775808"
+  missing     | "0"
+  with_unit   | "0 0 ps"
+}
+
+// With more than a few, nearly every run would have a failing check.
+type FewRows = List<Row> where it.size <= 6
+
+test "the report matches the model when damaged lines are left out" (
+  all_rows: FewRows,
+  damaged: List<(Row, Damage)>,
+  patterns: Map<(Glob, Glob), Count>,
+  false_paths: FalsePaths,
+) {
+  var exceptions = Exceptions { multicycles: Map(), false_paths: Set() }
+  for (start, end), count in patterns { exceptions.multicycles[(start.label, end.label)] = count }
+  for (start, end) in false_paths { exceptions.false_paths.add((start.label, end.label)) }
+  rows = all_rows.filter(row => not is_disputed(row, exceptions))
+
+  var input = input_lines(rows, exceptions)
+  for (row, damage) in damaged {
+    line = "{row.side.name} {row.clock.label} {row.start.label} {row.end.label} {damage.times}"
+    input.insert(Sim.below(input.size + 1), line)
+  }
+
+  expected = expected_lines(rows, exceptions, left_out: damaged.size)
+  expect reported_lines(input, 3, keep_going: true) == expected
+  if damaged.is_empty() { return }
+
+  expect reported_lines(input, 3) fails loading.LoadError { problem: :malformed(_), .. }
+  total = rows.size + damaged.size
+  expect reported_lines(input + ["checks {total}"], 3, "\n", keep_going: true) == expected
+  for wrong in [rows.size, total + 1] {
+    expect reported_lines(
+      input + ["checks {wrong}"],
+      3,
+      "\n",
+      keep_going: true,
+    ) fails loading.LoadError { .. }
+  }
 }
