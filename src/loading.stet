@@ -73,6 +73,8 @@ pub spec fn has_checks(lines: [Words], checks: [Check]) -> Bool {
     and every i, check in checks { spells(check_lines[i], :check(check)) }
 }
 
+spec fn bad_checks(lines: [Words]) -> Int { lines.count(words => is_bad_check(words)) }
+
 // Whether these lines define just these clocks and exceptions.
 pub spec fn has_constraints(lines: [Words], constraints: Constraints) -> Bool {
   (every name: Text, period: Period {
@@ -138,9 +140,10 @@ pub fn load(
   claim if succeeds { has_constraints(all_lines(sources), result.constraints) }
   claim if succeeds { has_checks(all_lines(sources), result.checks) }
   claim if succeeds { are_understood(all_lines(sources), keep_going) }
-  claim if succeeds {
-    result.left_out == all_lines(sources).count(words => is_bad_check(words))
-  }
+
+  // Each bad check line is counted as left out, once, and no other line is.
+  claim if succeeds { result.left_out == bad_checks(all_lines(sources)) }
+  claim if succeeds and not keep_going { result.left_out == 0 }
 
   // A run that states its count has exactly that many checks, and no source stops inside a line.
   claim every count: CheckCount {
@@ -148,6 +151,11 @@ pub fn load(
       result.checks.size + result.left_out == count
         and every source in sources { is_finished(source) }
     }
+  }
+
+  // A design never passes because a line was left out.
+  claim if succeeds and result.meets_timing() {
+    are_understood(all_lines(sources), keep_going: false)
   }
 
   // A design never passes while a timed check on any line of any source fails.
@@ -163,9 +171,11 @@ pub fn load(
   var ledger = Ledger(constraints)
   for at, source in sources {
     invariant has_checks(all_lines(sources[..at]), ledger.checks)
+    invariant ledger.left_out == bad_checks(all_lines(sources[..at]))
 
     for index, line in source.lines() {
       invariant has_checks(all_lines(sources[..at]) + lines_of(source)[..index], ledger.checks)
+      invariant ledger.left_out == bad_checks(all_lines(sources[..at]) + lines_of(source)[..index])
 
       charge(edit ledger, line) catch problem { fail source.error_at(index, problem) }
     }
@@ -197,7 +207,9 @@ proof fn no_failure_is_missed(sources: [Source], ledger: Ledger) {
   }
 
   prove every words in all_lines(sources) {
-    not is_check(words) or any check in ledger.checks { spells(words, :check(check)) }
+    not is_check(words)
+      or is_bad_check(words)
+      or any check in ledger.checks { spells(words, :check(check)) }
   }
 }
 

@@ -76,6 +76,11 @@ pub spec fn is_bad_check(words: Words) -> Bool {
     and not (words.size == 6 and is_time(words[4]) and is_time(words[5]))
 }
 
+// So a line that can be understood is never left out.
+pub proof fn no_statement_is_a_bad_check(words: Words, statement: Statement) {
+  claim not (spells(words, statement) and is_bad_check(words))
+}
+
 // Returns none for a line that's blank or only a comment.
 pub fn parse(line: [u8]) -> Statement? fails Malformed {
   claim if succeeds { (result is none) == words_of(line).is_empty() }
