@@ -20,7 +20,7 @@ Build it with `stet release -o out/slack`. It reads the files that you name, or 
 
     FAIL: 3 of 4 checks failed at 2 endpoints, WNS -60 ps, TNS -140 ps
 
-It exits with 0 if timing is met, and with 1 if a check fails or none was timed. Input that can't be read or understood gives no report, only an error and exit code 2.
+It exits with 0 if timing is met, and with 1 if a check fails, none was timed or a line was left out. Input that can't be read or understood gives no report, only an error and exit code 2, unless `--keep-going` leaves the line out.
 
 Each line of input is one of these, in any order and any file. Times are whole picoseconds, and a word that starts with `#` begins a comment.
 
@@ -76,6 +76,19 @@ Put the line where a cut can't remove it: in a file that the timing run doesn't 
 ### Refusing a misspelled exception
 An exception that matches no check gets a warning in the report, since a block is often checked against the whole chip's exceptions. With `--strict` it's an error, whether the checks pass or fail, and the error names the start and end of every such exception. If all of them match, the option changes nothing. A multicycle that matches a check is matched, even if that check is waived or a narrower one decides it.
 
+### Keeping going past a bad check line
+A timing tool may write `INF` or `N/A` for a time. With `--keep-going`, a line that begins with the word `setup` or `hold` is left out if it has the wrong number of words, or a time that isn't a whole number that fits in 64 bits. Each one's error goes to standard error, with its file and line, in the order read. The report is of the remaining lines, and its last warning says how many were left out.
+
+A line that's left out is in no table and matches no exception, so `--strict` refuses an exception that only it would have matched. It still counts toward `checks N`.
+
+**A run that leaves a line out never passes,** since that line may be a violation. If every timed check passes, it exits with 1, and its report ends:
+
+    Warning: 1 line was left out
+
+    FAIL: 0 of 3 checks failed, but 1 line was left out
+
+With no line left out, the option changes nothing. Every other error still gives no report and exit code 2. That includes a bad line of another kind, a line that isn't UTF-8 or has a bare CR, an undefined clock, and a file that stops in the middle of a line when the run states its count.
+
 ## The library
 From a file in src/:
 
@@ -98,7 +111,7 @@ From a file in src/:
 
 `Ledger.add` returns the check's slack, or none if it's waived, and fails if its multicycles disagree. `Ledger.waived` counts the waived checks, and `decided_by` and `waived_by` give one exception's reach.
 
-`ranking.violators` lists a ledger's failing endpoints, `loading.load` builds a ledger from text, and `report.render` writes the report. Loading follows the same rules for `checks N`. It can't tell which file a text came from, and leaves `Ledger.unused_exceptions`, which has a list for each kind, to its caller.
+`ranking.violators` lists a ledger's failing endpoints, `loading.load` builds a ledger from text, and `report.render` writes the report. Loading follows the same rules for `checks N`, and with `keep_going: true` it counts bad check lines in `Ledger.left_out`. It can't tell which file a text came from, and leaves `Ledger.unused_exceptions`, which has a list for each kind, to its caller.
 
 ## What's proved
 For every input, from the files to the exit code. An endpoint that two clocks capture counts as two here and in the report, each with just that clock's checks.
@@ -106,12 +119,13 @@ For every input, from the files to the exit code. An endpoint that two clocks ca
 **Reading**
 - Every file that's named is read whole, or standard input if none is.
 - Reading succeeds only if no two of the names lead to the same file, by its device and inode.
-- If they load, the ledger has each check line once, with the names and times that were written, and no other check. It has just the clocks and exceptions that were written. Only blank lines and comments are passed over.
-- A run with a `checks` line loads only if it has exactly that many checks, and each of its files is empty or ends in LF.
+- If they load, the ledger has each check line that isn't left out once, with the names and times that were written, and no other check. It has just the clocks and exceptions that were written. Only blank lines, comments and the lines that are left out are passed over.
+- The ledger counts as left out each setup or hold line with the wrong number of words or a bad time, once, and no other line. So a line that can be understood is never left out. Without `--keep-going`, a run that has such a line gets no verdict.
+- A run with a `checks` line loads only if it has exactly that many checks, counting the lines that are left out, and each of its files is empty or ends in LF.
 
 **The ledger**
 - An exception is found to match a check exactly when its patterns match the check's whole names, byte for byte apart from their stars.
-- Every check is either timed or waived, once. It's waived exactly when a false path matches it, and then it changes no total.
+- Every check that it takes is either timed or waived, once. It's waived exactly when a false path matches it, and then it changes no total.
 - A timed check's edges move only by the count that all its narrowest matching multicycles agree on. It has such a count exactly when a multicycle matches it, and otherwise they don't move.
 - A count of N moves the setup edge N periods and the hold edge N − 1, never the same amount. It never gives a hold check more slack than it has with no multicycle.
 - A timed check is counted once, with its exact slack, for its endpoint, its clock and the design, and for nothing else.
@@ -122,26 +136,28 @@ For every input, from the files to the exit code. An endpoint that two clocks ca
 - An exception is found to be unused exactly when it matches no check, timed or waived.
 - A multicycle's reach is the number of timed checks that it decides, and a false path's is the number of checks that it matches.
 - Two ledgers that were given the same definitions and checks, in any order, have the same totals, waived count and reach. That their reports have the same text is only tested.
-- Timing is met exactly when the ledger has a timed check and none of them fails. So it's never met while a check on any line that was read fails, unless a false path matches it.
+- Timing is met exactly when the ledger has a timed check, none of them fails and no line was left out. So it's never met while a line that was read isn't understood, or has a check that fails and that no false path matches.
 
 **The report**
 - The endpoint table has a row for each ranked endpoint, in that order. The clock table has the setup, hold and combined rows of every clock, and then the design's. Each row has the ledger's names and numbers, and there are no other rows.
 - The exception table has a row for each false path and each multicycle with a `*`, with its patterns, its reach and any count.
 - Those proofs stop at the cells: the library function that lines them up is only tested.
 - The report has its tables whole, and ends with a verdict that says PASS exactly when timing is met. If any checks were waived, the verdict ends with their number.
+- If any lines were left out, the report has a warning with their number.
 - Once its command line is accepted, the command exits with 0 only if timing is met, and with 1 only if it isn't, and in both cases it has printed the whole report. It exits with 2 only if reading, loading or printing failed, or `--strict` was given and an exception matches no check.
 - With `--strict`, it gives a verdict only if every exception matches a check.
 
 ## What's only tested
 - That a file which changes while it's being read is refused, and that different files with the same text are accepted.
 - That valid input always loads, that a correct `checks` line changes nothing in the report, that a bare CR is refused as a line ending, and the text and line number of an error, including which two multicycles a disagreement names.
+- That `--keep-going` carries on past every bad check line and names each in order, that any other error still stops it, and that it changes nothing if no line is left out.
 - That the order of lines and files never changes a report's text.
 - That the exception table has no other rows, and is left out if it has none.
 - The order of ties, clocks and exceptions, the headings, the Fails column, and the tables' layout.
 - The other numbers in the verdict's line, and that each unused exception gets its warning, or is named in the error of `--strict`.
 - The exit code for a wrong option.
 
-Whole reports are compared with a simple model on generated runs, with overlapping patterns and shuffled lines. The built command is run on a million checks with 200 clocks, and every row that it prints is compared with awk's. So are its exception table and verdict on two million checks with 200 patterns, and it's run on patterns with very many stars.
+Whole reports are compared with a simple model on generated runs, with overlapping patterns, shuffled lines and damaged ones. The built command is run on a million checks with 200 clocks, and every row that it prints is compared with awk's. So are its exception table and verdict on two million checks with 200 patterns, and it's run on patterns with very many stars. With `--keep-going`, it's run on two million checks of which three, or half, are bad.
 
 ## What's checked at run time
 In the command, only that a count of checks doesn't overflow, and that two multicycles can be named when their counts disagree. The proofs don't cover running out of memory.
