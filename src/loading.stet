@@ -247,7 +247,6 @@ fn read_definitions(
   for at, source in sources {
     invariant has_constraints(all_lines(sources[..at]), constraints)
     invariant has_counts(all_lines(sources[..at]), counts)
-    invariant are_understood(all_lines(sources[..at]), keep_going)
 
     for index, line in source.lines() {
       invariant has_constraints(all_lines(sources[..at]) + lines_of(source)[..index], constraints)

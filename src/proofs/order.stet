@@ -131,7 +131,7 @@ proof fn same_totals(
   // So each tally has the same slacks, in another order.
   same_numbers(a.both, b.both)
   same_numbers(a.setup, b.setup)
-  same_numbers(a.hold, b.hold)
+  same_numbers(a.hold, b.hold)  // The prover can do without this, but the claim is about all three.
 }
 
 proof fn same_numbers(a: Tally, b: Tally) {
