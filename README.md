@@ -114,19 +114,20 @@ From a file in src/:
 `ranking.violators` lists a ledger's failing endpoints, `loading.load` builds a ledger from text, and `report.render` writes the report. Loading follows the same rules for `checks N`, and with `keep_going: true` it counts bad check lines in `Ledger.left_out`. It can't tell which file a text came from, and leaves `Ledger.unused_exceptions`, which has a list for each kind, to its caller.
 
 ## What's proved
-For every input, from the files to the exit code. An endpoint that two clocks capture counts as two here and in the report, each with just that clock's checks.
+These hold for every input. Those about a ledger or a report apply once the run has loaded, and it's only tested that valid input always loads. An endpoint that two clocks capture counts as two here and in the report, each with just that clock's checks.
 
 **Reading**
-- Every file that's named is read whole, or standard input if none is.
+- Every file that's named is read whole. If none is named, standard input is read to its end.
 - Reading succeeds only if no two of the names lead to the same file, by its device and inode.
-- If they load, the ledger has each check line that isn't left out once, with the names and times that were written, and no other check. It has just the clocks and exceptions that were written. Only blank lines, comments and the lines that are left out are passed over.
-- The ledger counts as left out each setup or hold line with the wrong number of words or a bad time, once, and no other line. So a line that can be understood is never left out. Without `--keep-going`, a run that has such a line gets no verdict.
+- The ledger has each check line once, unless it's left out, with the names and times that were written. It has no other check.
+- The ledger has just the clocks and exceptions that were written. Only blank lines, comments and the lines that are left out are passed over.
+- The ledger counts as left out each setup or hold line with the wrong number of words or a bad time, once, and no other line. So a line that can be understood is never left out. Without `--keep-going`, a run with a bad check line exits with 2.
 - A run with a `checks` line loads only if it has exactly that many checks, counting the lines that are left out, and each of its files is empty or ends in LF.
 
 **The ledger**
 - An exception is found to match a check exactly when its patterns match the check's whole names, byte for byte apart from their stars.
 - Every check that it takes is either timed or waived, once. It's waived exactly when a false path matches it, and then it changes no total.
-- A timed check's edges move only by the count that all its narrowest matching multicycles agree on. It has such a count exactly when a multicycle matches it, and otherwise they don't move.
+- A timed check's edges move by the count that all its narrowest matching multicycles agree on. If no multicycle matches it, they don't move.
 - A count of N moves the setup edge N periods and the hold edge N − 1, never the same amount. It never gives a hold check more slack than it has with no multicycle.
 - A timed check is counted once, with its exact slack, for its endpoint, its clock and the design, and for nothing else.
 - A check is refused exactly when its clock is unknown, or it isn't waived and either its narrowest multicycles disagree or a number won't fit in 64 bits. Then nothing changes.
@@ -136,19 +137,23 @@ For every input, from the files to the exit code. An endpoint that two clocks ca
 - An exception is found to be unused exactly when it matches no check, timed or waived.
 - A multicycle's reach is the number of timed checks that it decides, and a false path's is the number of checks that it matches.
 - Two ledgers that were given the same definitions and checks, in any order, have the same totals, waived count and reach. That their reports have the same text is only tested.
-- Timing is met exactly when the ledger has a timed check, none of them fails and no line was left out. So it's never met while a line that was read isn't understood, or has a check that fails and that no false path matches.
+- Timing is met exactly when the ledger has a timed check, none of them fails and no line was left out. So in a run that meets timing, every line was understood, and every check passes or is waived.
 
 **The report**
-- The endpoint table has a row for each ranked endpoint, in that order. The clock table has the setup, hold and combined rows of every clock, and then the design's. Each row has the ledger's names and numbers, and there are no other rows.
+- The endpoint table has a row for each ranked endpoint, in that order. The clock table has the setup, hold and combined rows of every clock, and then the design's. Each row has the ledger's names and numbers, and neither table has other rows. That there's no endpoint table when none fails is only tested.
 - The exception table has a row for each false path and each multicycle with a `*`, with its patterns, its reach and any count.
-- Those proofs stop at the cells: the library function that lines them up is only tested.
+- For all three tables, what's proved is the text of the cells. Laying them out as lines is only tested.
 - The report has its tables whole, and ends with a verdict that says PASS exactly when timing is met. If any checks were waived, the verdict ends with their number.
 - If any lines were left out, the report has a warning with their number.
-- Once its command line is accepted, the command exits with 0 only if timing is met, and with 1 only if it isn't, and in both cases it has printed the whole report. It exits with 2 only if reading, loading or printing failed, or `--strict` was given and an exception matches no check.
-- With `--strict`, it gives a verdict only if every exception matches a check.
+
+**The exit code,** apart from `--help` and a wrong command line
+- The command exits with 0 only if timing is met, and with 1 only if it isn't. In both cases it has printed the whole report.
+- With `--strict`, it exits with 2 if an exception matches no check.
+- Otherwise it exits with 2 only if reading, loading or printing failed.
 
 ## What's only tested
-- That a file which changes while it's being read is refused, and that different files with the same text are accepted.
+- That an error in the input, or under `--strict`, prints no report.
+- That a file which changes while it's being read is refused, with the gaps given below, and that different files with the same text are accepted.
 - That valid input always loads, that a correct `checks` line changes nothing in the report, that a bare CR is refused as a line ending, and the text and line number of an error, including which two multicycles a disagreement names.
 - That `--keep-going` carries on past every bad check line and names each in order, that any other error still stops it, and that it changes nothing if no line is left out.
 - That the order of lines and files never changes a report's text.
@@ -167,6 +172,7 @@ In the command, only that a count of checks doesn't overflow, and that two multi
   - a file of exceptions that's cut between lines, empty or left out. A lost exception can hide a hold violation, and leaves no warning.
   - lost checks that are made up for by as many others, such as those of a copy or of an older run.
   - a cut line that something else has finished, as `cat`, `grep` or `sort` may. So name the files, and don't pipe them in.
+- **That the input came from one run.** If a rerun overwrites the input, part of the old run and part of the new can pass together, though both fail. A change is noticed only while that file is being read, and only by its size and modification time. It isn't noticed in a pipe, or in standard input that's already partly read or is open for writing too.
 - **That no check was given twice.** A copy of a file is a different file, and so is a pipe that it's fed into. Only a `checks` line catches those.
 - **That every exception was applied.** A multicycle that's misspelled leaves its hold check where it was, or to a wider one, which can pass a path that would fail. The report warns of it, but the exit code is still 0 unless you give `--strict`. Even that can't catch a slip that matches another check, or a pattern that matches only some of the checks that it was meant for.
 - **That no pattern reached too far.** A false path that's too wide waives checks that really fail, and a multicycle that's too wide relaxes their setup. A narrower multicycle with a smaller count relaxes hold. Only the exception table and the waived count show how far they reached, and a multicycle with no `*` has no row there.
