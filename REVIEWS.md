@@ -37,3 +37,35 @@ Each of these was seen, and breaks no written rule. Clock `c` has a period of 10
 - Files: links, named pipes, a folder, odd names, 20,000 files, closed or full output, and a slow reader of two million errors.
 - Size: two million each of checks, endpoints, exact exceptions and bad lines, 200 patterns, and 300,000 clocks, each in about 5 seconds or less. A 4.5 GB run took 10 seconds.
 - README.md's library example, which prints what it says.
+
+## 2027-01-07, a second review, at 74f9db0
+One small bug was found. It refuses a good run, and gives no wrong verdict. The code hasn't changed since the review above, so that one's bug and questions still stand.
+
+### Bug: two different files are refused as one file that's named twice
+This happens if both are replaced during a run by writing a new file and renaming it, as a sync tool does, even with the same text. It was seen on ext4.
+
+**Input.** The named pipe only holds the run up between `a` and `b`, as a large file would.
+
+    echo 'clock c 1000' > a; echo 'setup c a z 900 950' > b; mkfifo slow
+    { sleep 1; for f in a b; do cp $f new; mv new $f; done; : > slow; } &
+    tmp/main a slow b
+
+**The right answer** is `PASS: 0 of 1 check failed`. At no moment do `a` and `b` lead to the same file, and neither changes while it's read. NOTES.md says "A copy is a different file, and so is one that takes over a name between two reads". Its sentence before that, on device and inode, would allow the refusal, so the two disagree here. But the error is untrue either way, and sends the user looking for a link that isn't there.
+
+**What it did.** `slack: b: this file is already named as a`, and no report, in 5 of 5 runs. With a 400 MB file of checks in place of the pipe, and the files replaced 30 ms in, it was 10 of 10.
+
+### For the owner to decide
+Each of these was seen. They're numbered on from the list above.
+
+8. **Should the same name, given twice, always be an error?** `slack a slow a`, with `a` replaced by a copy between its two reads, counts its one check twice and passes, even with `checks 2`. NOTES.md allows that, as a different file. So does a passing file's copy that stands in for a lost file of failures, which README.md names.
+9. **Does question 2's answer change, now that no one has to put the time back?** A writer that has the file mapped into memory can change it and leave its time alone. The first review's file, which has a failing check at every moment, was overwritten that way and given by name. 12 of 40 runs passed, and none was refused. Plain writes, truncating and renaming gave no PASS in 40 runs each.
+10. **Should piped input be ignored in silence when a file is named?** `cat bad | slack good` and `slack good < bad` both pass, and `-` isn't accepted for standard input. Naming `/dev/stdin` works. A `checks` line would catch the slip.
+11. **Should README.md warn that `cat` can lose an exception?** If one file ends in `# end` with no LF, and the next begins with `multicycle a z 2`, `cat` makes that part of the comment. `hold c a z 100 30` then passes, even with `checks 1` and `--strict`. Naming the two files is refused, as it should be. README.md advises against pipes only for a cut line.
+12. **Is the speed with long names good enough?** README.md gives 2 to 3 seconds for two million checks with 200 patterns, and 14 at worst. With hierarchical names of about 280 bytes, the release took 10 seconds for patterns like `*/u_lsu_fifo/* *`, and 22 for ones like `*lsu*bank*ecc* *_lsu_*`, though few patterns match any one check. Also, every row is padded to the longest name, so one 3,000-byte endpoint among a million that fail made a 2.9 GB report, and took 9 GB of memory.
+
+### What was tried
+- The release build, on 2,000 random runs with up to 260 multicycles and names of up to 300 bytes that nearly match. Its exception table, design totals and exit code agreed with a separate model. With those runs damaged at random, it never panicked or printed a report with an error, and it agreed with tmp/main.
+- Standard input as a terminal, a socket, a non-blocking pipe, a folder or closed, and a hang-up, a reset or one of eleven signals partway through it. None gave a verdict on part of the input.
+- Closed or full standard error, both outputs sent to one file, misspelled options, and limits on open files, stack, file size and memory. Running out of memory exits with 102, so it can't be taken for a verdict.
+- Size: two million unused false paths, with and without `--strict`, two million endpoints whose slacks rise and then fall, and names of millions of combining characters, each in about 5 seconds or less.
+- The library, on 500,000 paths with known slacks, with refused checks among them and the totals read after each path. Also empty names, a copied ledger, and adding to one that had left a line out. All were right.
