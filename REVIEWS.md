@@ -57,7 +57,7 @@ This happens if both are replaced during a run by writing a new file and renamin
 ### For the owner to decide
 Each of these was seen. They're numbered on from the list above.
 
-8. **Should the same name, given twice, always be an error?** `slack a slow a`, with `a` replaced by a copy between its two reads, counts its one check twice and passes, even with `checks 2`. NOTES.md allows that, as a different file. So does a passing file's copy that stands in for a lost file of failures, which README.md names.
+8. **Should the same name, given twice, always be an error?** `slack a slow a`, with `a` replaced by a copy between its two reads, counts its one check twice and passes, even with `checks 2`. NOTES.md allows that, as a different file. A run also passes if a copy of a passing file makes up the count for a lost one, a gap that README.md names.
 9. **Does question 2's answer change, now that no one has to put the time back?** A writer that has the file mapped into memory can change it and leave its time alone. The first review's file, which has a failing check at every moment, was overwritten that way and given by name. 12 of 40 runs passed, and none was refused. Plain writes, truncating and renaming gave no PASS in 40 runs each.
 10. **Should piped input be ignored in silence when a file is named?** `cat bad | slack good` and `slack good < bad` both pass, and `-` isn't accepted for standard input. Naming `/dev/stdin` works. A `checks` line would catch the slip.
 11. **Should README.md warn that `cat` can lose an exception?** If one file ends in `# end` with no LF, and the next begins with `multicycle a z 2`, `cat` makes that part of the comment. `hold c a z 100 30` then passes, even with `checks 1` and `--strict`. Naming the two files is refused, as it should be. README.md advises against pipes only for a cut line.
