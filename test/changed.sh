@@ -1,0 +1,79 @@
+#!/bin/sh
+# Changes real files and links partway through a run of $PROGRAM. The named pipe `slow` holds the
+# run up after the files before it are read, as a large file would.
+set -eu
+
+# Starts a case in an empty folder, with a run in `a` and `b` that fails its hold check. The files
+# are old, so that any write changes their time.
+start() {
+  cd "$(mktemp -d "$top/case.XXXXXX")"
+  printf 'clock c 1000\nchecks 2\nsetup c a z 900 950\n' > a
+  printf 'hold c a z 20 30\n' > b
+  touch -t 202001010000 a b
+  mkfifo slow
+}
+
+# Writes a run of the same size that fails its setup check, in the given folder.
+rerun() {
+  printf 'clock c 1000\nchecks 2\nsetup c a z 990 950\n' > "$1/a"
+  printf 'hold c a z 40 30\n' > "$1/b"
+}
+
+# Runs the program on the files, and makes the change while it waits for `slow`.
+during() {
+  change=$1
+  shift
+  names=$*
+  eval "$change" > slow &
+  code=0
+  "$PROGRAM" "$@" > out 2> errors || code=$?
+  wait $!
+}
+
+unexpected() {
+  echo "$change, during slack $names: exit code $code"
+  cat out errors
+  exit 1
+}
+
+expect_error() {
+  [ $code = 2 ] && [ ! -s out ] && [ "$(cat errors)" = "slack: $1" ] || unexpected
+}
+
+expect_changed() { expect_error "\"$1\": it has changed since it was read"; }
+
+expect_usual_report() {
+  verdict='FAIL: 1 of 2 checks failed at 1 endpoint, WNS -10 ps, TNS -10 ps'
+  [ $code = 1 ] && [ ! -s errors ] && [ "$(tail -n 1 out)" = "$verdict" ] || unexpected
+}
+
+top=$PWD
+
+# Two failing runs don't pass together, whether the second overwrites the first or a link moves.
+start
+during 'rerun .' a slow b
+expect_changed a
+
+start
+mkdir first second
+mv a b first
+rerun second
+ln -s first latest
+during 'rm latest; ln -s second latest' latest/a slow latest/b
+expect_changed latest/a
+
+# Each of these changes a name's file, its size or its time, even after the last ordinary file.
+for how in 'rm a' 'cp -p a new; mv new a' 'touch a' 'echo >> a; touch -r b a' \
+  'rm a; mkdir a' 'rm a; mkfifo a' 'rm a; ln -s a a' 'rm a; ln -s nowhere a'; do
+  start
+  during "$how" b a slow
+  expect_changed a
+done
+
+# None of these does, and a pipe isn't checked.
+for how in 'chmod 400 a' 'ln a other' 'mv a moved; ln -s moved a' 'cp b new; mv new b' \
+  'rm slow' 'rm slow; echo > slow' 'rm slow; ln -s slow slow'; do
+  start
+  during "$how" a slow /dev/null b
+  expect_usual_report
+done
