@@ -77,3 +77,15 @@ for how in 'chmod 400 a' 'ln a other' 'mv a moved; ln -s moved a' 'cp b new; mv 
   during "$how" a slow /dev/null b
   expect_usual_report
 done
+
+# One name isn't counted twice because a copy takes it over between its two reads.
+for again in a ./a; do
+  start
+  during 'cp a new; mv new a' a slow $again
+  expect_changed a
+done
+
+# Nor is a pipe's name, if a file takes it over.
+start
+during 'cat a; cp a new; mv new slow' slow ./slow
+expect_error './slow: this file is already named as slow'
