@@ -218,20 +218,26 @@ type Namings = List<Naming> where it.size <= 4
 
 fn Naming.name(self) -> Text { "{@spelling.prefix}{@twin.name}" }
 
+// Makes each twin anew, with both of its links.
+fn make_twins(contents: fn(Twin) -> Text) {
+  write_file("folder/other", "")
+  for twin in Twin.all {
+    text = contents(twin)
+    scenarios.main_host().run_function(() => {
+      for prefix in ["", "soft-", "hard-"] { io.remove("./{prefix}{twin.name}") }
+      io.save("./{twin.name}", text)
+      here = io.Folder.open_to_edit(".")
+      file_details.make_symlink_below(here, "soft-{twin.name}", twin.name)
+      file_details.make_hard_link_in(here, twin.name, "hard-{twin.name}")
+    })
+  }
+}
+
 test "each file is counted once or the run is refused, however its files are named" (
   namings: Namings,
 ) with scenarios {
   with_tool(() => {
-    write_file("folder/other", "")
-    for twin in Twin.all {
-      write_file(twin.name, "hold core a b 20 30\n")
-      scenarios.main_host().run_function(() => {
-        here = io.Folder.open_to_edit(".")
-        file_details.make_symlink_below(here, "soft-{twin.name}", twin.name)
-        file_details.make_hard_link_in(here, twin.name, "hard-{twin.name}")
-      })
-    }
-
+    make_twins(_ => "hold core a b 20 30\n")
     result = run_command("clocks {namings.map(naming => naming.name()).join(" ")}")
     for at, naming in namings {
       earlier = namings[..at].first_where(other => other.twin == naming.twin) else continue
@@ -242,6 +248,76 @@ test "each file is counted once or the run is refused, however its files are nam
     expect result == run_command("clocks {namings.map(naming => naming.twin.name).join(" ")}")
     expect result.exit_code == 1
     expect namings.is_empty() or result.stdout.ends_with(" TNS {-10 * namings.size} ps\n")
+  })
+}
+
+// What a rerun or a sync tool may do to the twins.
+type Change =
+  | overwrite(Twin)
+  | replace_by_copy(Twin)
+  | remove(Twin)
+  | move(from: Twin, to: Twin)
+  | move_link(from: Twin, to: Twin)
+
+type Changes = List<Change> where it.size <= 3
+
+fn Change.make(self) {
+  match self {
+    :overwrite(twin) => io.open_to_write("./{twin.name}").write_at(0, "hold core a b 10 90\n")
+    :replace_by_copy(twin) => {
+      file_details.copy_with_times("./{twin.name}", "new")
+      io.rename("new", "./{twin.name}")
+    }
+    :remove(twin) => io.remove("./{twin.name}")
+    :move(from, to) => io.rename("./{from.name}", "./{to.name}")
+    :move_link(from, to) => {
+      io.remove("./soft-{from.name}")
+      file_details.make_symlink_below(io.Folder.open_to_edit("."), "soft-{from.name}", to.name)
+    }
+  }
+}
+
+// A change to a file that's no longer there does nothing.
+fn make_changes(changes: Changes) {
+  scenarios.main_host().run_function(() => {
+    for change in changes {
+      change.make() catch io.Error { reason: :missing, .. } {}
+    }
+  })
+}
+
+fn make_distinct_twins() { make_twins(twin => "hold core a b 2{Int(twin)} 30\n") }
+
+test "a report is that of all the files at one moment, whatever happens to them meanwhile" (
+  namings: Namings,
+  changes: Changes,
+) with scenarios {
+  with_tool(() => {
+    names = namings.map(naming => naming.name())
+    command = "clocks {names.join(" ")}"
+    make_distinct_twins()
+    before = run_command(command)
+    make_changes(changes)
+    after = run_command(command)
+
+    var operation = 0
+    loop {
+      operation += 1
+      make_distinct_twins()
+      (result, changed) = sim.pause_at_file_operation(
+        operation,
+        1m,
+        () => run_command(command),
+        _ => make_changes(changes),
+      )
+
+      expect result == before or result == after or (result.exit_code == 2 and result.stdout == "")
+      if operation == 1 { expect result == after }
+      if changed is none {
+        expect result == before
+        break
+      }
+    }
   })
 }
 
