@@ -11,13 +11,14 @@
 5. Every failing endpoint is listed once, and the one that misses by most comes first.
 6. A design never passes while a timed check fails, while no check is timed, or because a check was skipped. Waiving isn't skipping, but leaving a line out is.
 7. A run that states its count gets a verdict only if it has exactly that many checks, counting lines that were left out, and no file of it stops in the middle of a line.
-8. No file's checks are counted twice.
+8. No file's checks are counted twice, and nor are those of one name that's given twice.
 9. With `--strict`, a run gets a verdict only if every exception matches a check. A false path is an exception too.
 10. Every check that isn't left out is either timed or waived, once. It's waived exactly when a false path matches it, and the verdict says how many were.
 11. A timed check's edges move only by the count that all its narrowest matching multicycles agree on, and not at all if none matches.
 12. The order of lines and files never changes a report.
 13. A line is left out only with `--keep-going`, and only if it's a setup or hold line with the wrong number of words or a bad time. A line that can be understood is never left out.
 14. A report's warning counts each line that was left out, once. Such a line is in no table and matches no exception.
+15. A verdict is of the named files as they all stood at one moment, as far as their identity, size and time show.
 
 ## Other rules
 - A slack of exactly 0 passes.
@@ -39,4 +40,5 @@
 - Lines that were left out are named even if another error then stops the run, and before it. A line that can't be understood, or a definition that conflicts, stops the reading, so no line after it is named.
 - Of the errors that stop a run, only the first is reported. A file that stops in the middle of a line comes before a wrong count, and of counts that differ, the error names the first that's wrong.
 - A file that changes while it's being read is an error, and so is one that standard input is redirected from. A change is noticed by the file's size and modification time, so a pipe has no such check.
-- Two names are the same file if they have the same device and inode when they're opened. That goes for pipes, devices and empty files too. A copy is a different file, and so is one that takes over a name between two reads.
+- Of several names that have changed, the error gives the first. A name that can no longer be followed, through a loop of links or a folder that's been shut, has changed. New permissions on the file itself, or a new link to it, are no change.
+- Two names are the same file if they have the same device and inode when they're opened, or once the last file has been read. That goes for pipes, devices and empty files too. A copy is a different file.

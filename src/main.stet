@@ -65,6 +65,33 @@ fn read_stdin() -> List<u8> {
   if io.open_stdin() is some(file) { read_unchanged(file) } else { io.read_stdin() }
 }
 
+// What a name leads to now, which is nothing if its links form a loop or its folder has been shut.
+fn stat_now(path: Path) -> io.Stat? {
+  io.stat(path) catch io.Error { reason: :invalid | :denied, .. } { none }
+}
+
+// Files that were each read unchanged may still be of different runs. But if every name still leads
+// to what was opened, they all stood that way when the last read ended. This goes by name, since a
+// link may have moved, and a run may have more files than can be kept open.
+fn confirm_names(files: [cli.File], opened: [io.Stat]) {
+  proved require opened.size == files.size
+
+  var names = Map<(Int, Int), cli.File>()  // by device and inode
+  for at, file in files {
+    now = stat_now(file.path())
+    if opened[at].kind is :file and now != opened[at] { fail io.error(file.path(), :changed) }
+
+    // A pipe may be replaced, so its name could have been opened twice as two different files.
+    stat = now else continue
+    identity = (stat.device, stat.inode)
+    if names.get(identity) is some(earlier) {
+      fail NamedTwice { name: "{file}", earlier: "{earlier}" }
+    }
+
+    names[identity] = file
+  }
+}
+
 fn read_sources(files: [cli.File]) -> List<Source> {
   claim if succeeds and files.is_empty() {
     result.size == 1
@@ -103,7 +130,7 @@ fn read_sources(files: [cli.File]) -> List<Source> {
   if files.is_empty() { return [Source { name: "stdin", contents: read_stdin() }] }
 
   var sources = List<Source>(), names = Map<(Int, Int), Text>()  // by device and inode
-  spec var stats = List<io.Stat>()
+  var stats = List<io.Stat>()
   for at, file in files {
     invariant stats.size == at and every stat in stats { names.has((stat.device, stat.inode)) }
 
@@ -124,10 +151,11 @@ fn read_sources(files: [cli.File]) -> List<Source> {
     identity = (stat.device, stat.inode)
     if names.get(identity) is some(earlier) { fail NamedTwice { name: "{file}", earlier } }
     names[identity] = "{file}"
-    spec stats = stats + [stat]
+    stats.push(stat)
     sources.push(Source { name: "{file}", contents: read_unchanged(input) })
   }
 
+  confirm_names(files, stats)
   sources
 }
 
