@@ -89,3 +89,15 @@ done
 start
 during 'cat a; cp a new; mv new slow' slow ./slow
 expect_error './slow: this file is already named as slow'
+
+# A disk such as ext4 gives a removed file's inode to the next one. That doesn't make them one file.
+start
+during 'for f in a b; do cp $f new; mv new $f; done' a slow b
+expect_changed a
+
+# The same goes for a removed pipe, which isn't checked.
+start
+mkfifo early
+cat a > early &
+during 'rm early; cp b new; mv new b' early slow b
+expect_usual_report
