@@ -288,7 +288,30 @@ fn make_changes(changes: Changes) {
 
 fn make_distinct_twins() { make_twins(twin => "hold core a b 2{Int(twin)} 30\n") }
 
-test "a report is that of all the files at one moment, whatever happens to them meanwhile" (
+fn stats_of(names: [Text]) -> List<io.Stat?> {
+  scenarios.main_host().run_function(() => names.map(name => io.stat(system.any_path(name))))
+}
+
+// Every error that's true of these names, given what they led to before and after a change.
+fn true_refusals(names: [Text], before: [io.Stat?], after: [io.Stat?]) -> List<CommandResult> {
+  var errors = List<Text>()
+  for at, name in names {
+    if before[at] != after[at] { errors.push("\"{name}\": it has changed since it was read") }
+    if after[at] is none { errors.push("\"{name}\": no such file or folder") }
+    for stats in [before, after] {
+      stat = stats[at] else continue
+      for earlier in 0..at {
+        if stats[earlier] is some(other) and other.is_same_file(stat) {
+          errors.push("{name}: this file is already named as {names[earlier]}")
+        }
+      }
+    }
+  }
+
+  errors.map(error => refusal(error))
+}
+
+test "whatever happens to the files, a report is of them all at one moment and an error is true" (
   namings: Namings,
   changes: Changes,
 ) with scenarios {
@@ -297,8 +320,10 @@ test "a report is that of all the files at one moment, whatever happens to them 
     command = "clocks {names.join(" ")}"
     make_distinct_twins()
     before = run_command(command)
+    stats_before = stats_of(names)
     make_changes(changes)
     after = run_command(command)
+    refusals = true_refusals(names, stats_before, stats_of(names))
 
     var operation = 0
     loop {
@@ -311,7 +336,7 @@ test "a report is that of all the files at one moment, whatever happens to them 
         _ => make_changes(changes),
       )
 
-      expect result == before or result == after or (result.exit_code == 2 and result.stdout == "")
+      expect result == before or result == after or refusals.has(result)
       if operation == 1 { expect result == after }
       if changed is none {
         expect result == before
