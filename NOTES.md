@@ -41,4 +41,4 @@
 - Of the errors that stop a run, only the first is reported. A file that stops in the middle of a line comes before a wrong count, and of counts that differ, the error names the first that's wrong.
 - A file that changes while it's being read is an error, and so is one that standard input is redirected from. A change is noticed by the file's size and modification time, so a pipe has no such check.
 - Of several names that have changed, the error gives the first. A name that can no longer be followed, through a loop of links or a folder that's been shut, has changed. New permissions on the file itself, or a new link to it, are no change.
-- Two names are the same file if they have the same device and inode when they're opened, or once the last file has been read. That goes for pipes, devices and empty files too. A copy is a different file.
+- Two names are the same file if they lead to the same device and inode when the later one is opened, or once the last file has been read. That goes for pipes, devices and empty files too. A copy is a different file, and so is one that's given a removed file's inode.

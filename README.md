@@ -121,7 +121,8 @@ These hold for every input. Those about a ledger or a report apply once the run 
 
 **Reading**
 - Every file that's named is read whole. If none is named, standard input is read to its end.
-- Reading succeeds only if no two of the names lead to the same file, by its device and inode.
+- Reading succeeds only if no ordinary file was opened under two of the names, by its device and inode. Two names can have opened the same pipe or device only if the first was then found to lead elsewhere.
+- Reading succeeds only if, after the last read, each name that led to an ordinary file was found to lead to the same device and inode, with the size and time that it had when it was opened.
 - The ledger has each check line once, unless it's left out, with the names and times that were written. It has no other check.
 - The ledger has just the clocks and exceptions that were written. Only blank lines, comments and the lines that are left out are passed over.
 - The ledger counts as left out each setup or hold line with the wrong number of words or a bad time, once, and no other line. So a line that can be understood is never left out. Without `--keep-going`, a run with a bad check line exits with 2.
@@ -157,6 +158,7 @@ These hold for every input. Those about a ledger or a report apply once the run 
 ## What's only tested
 - That an error in the input, or under `--strict`, prints no report.
 - That a file which changes while it's being read is refused, with the gaps given below, and that different files with the same text are accepted.
+- That an error about files that change is true of them, and that a pipe's name that's given twice is refused even if it's taken over in between.
 - That valid input always loads, that a correct `checks` line changes nothing in the report, that a bare CR is refused as a line ending, and the text and line number of an error, including which two multicycles a disagreement names.
 - That `--keep-going` carries on past every bad check line and names each in order, that any other error still stops it, and that it changes nothing if no line is left out.
 - That the order of lines and files never changes a report's text.

@@ -70,14 +70,46 @@ fn stat_now(path: Path) -> io.Stat? {
   io.stat(path) catch io.Error { reason: :invalid | :denied, .. } { none }
 }
 
+// Whether no two of these are the same ordinary file.
+spec fn are_different_files(stats: [io.Stat]) -> Bool {
+  every later in 0..stats.size {
+    every earlier in 0..later {
+      stats[earlier].kind is not :file
+        or stats[later].kind is not :file
+        or not stats[earlier].is_same_file(stats[later])
+    }
+  }
+}
+
 // Files that were each read unchanged may still be of different runs. But if every name still leads
 // to what was opened, they all stood that way when the last read ended. This goes by name, since a
 // link may have moved, and a run may have more files than can be kept open.
 fn confirm_names(files: [cli.File], opened: [io.Stat]) {
   proved require opened.size == files.size
 
+  // Each name that led to an ordinary file still does, and it has the same size and time.
+  claim if succeeds {
+    every i, first in opened {
+      first.kind is not :file or any io.stat(path) returned some(now) {
+        path.display() == files[i].path().display()
+          and now.is_same_file(first)
+          and now.size == first.size
+          and now.modified == first.modified
+      }
+    }
+  }
+
+  // No ordinary file was read twice, whatever its names.
+  claim if succeeds { are_different_files(opened) }
+
   var names = Map<(Int, Int), cli.File>()  // by device and inode
   for at, file in files {
+    invariant every stat in opened[..at] {
+      stat.kind is not :file or names.has((stat.device, stat.inode))
+    }
+
+    invariant are_different_files(opened[..at])
+
     now = stat_now(file.path())
     if opened[at].kind is :file and now != opened[at] { fail io.error(file.path(), :changed) }
 
@@ -89,6 +121,22 @@ fn confirm_names(files: [cli.File], opened: [io.Stat]) {
     }
 
     names[identity] = file
+  }
+}
+
+// Whether these are the stats of these files, taken while each was open.
+spec fn were_opened(files: [cli.File], stats: [io.Stat]) -> Bool {
+  stats.size == files.size and every i, file in files {
+    any io.File.stat(input) returned stat {
+      input.name == file.path().display() and stat == stats[i]
+    }
+  }
+}
+
+// Whether this name was found to lead somewhere other than to this file.
+spec fn led_elsewhere(file: cli.File, stat: io.Stat) -> Bool {
+  any stat_now(path) returned found {
+    path.display() == file.path().display() and not (found is some(now) and now.is_same_file(stat))
   }
 }
 
@@ -112,16 +160,15 @@ fn read_sources(files: [cli.File]) -> List<Source> {
     }
   }
 
-  // No file is read twice, whatever its names.
-  claim if succeeds {
-    every later in 0..files.size {
-      every earlier in 0..later {
-        any io.File.stat(one) returned first {
-          any io.File.stat(other) returned second {
-            one.name == files[earlier].path().display()
-              and other.name == files[later].path().display()
-              and not first.is_same_file(second)
-          }
+  // Once the last file has been read, every name is checked against what it led to when opened.
+  // And two names opened one inode, even a pipe's, only if the first was found to lead elsewhere.
+  claim before io.File.read_all(_, _) { confirm_names never called }
+  claim if succeeds and not files.is_empty() {
+    any confirm_names(confirmed, opened) returned _ {
+      confirmed == files and were_opened(files, opened) and every later in 0..files.size {
+        every earlier in 0..later {
+          not opened[earlier].is_same_file(opened[later])
+            or led_elsewhere(files[earlier], opened[earlier])
         }
       }
     }
@@ -129,28 +176,33 @@ fn read_sources(files: [cli.File]) -> List<Source> {
 
   if files.is_empty() { return [Source { name: "stdin", contents: read_stdin() }] }
 
-  var sources = List<Source>(), names = Map<(Int, Int), Text>()  // by device and inode
-  var stats = List<io.Stat>()
+  var sources = List<Source>(), stats = List<io.Stat>()
+  var names = Map<(Int, Int), cli.File>()  // by device and inode
   for at, file in files {
-    invariant stats.size == at and every stat in stats { names.has((stat.device, stat.inode)) }
-
-    // The files so far are all different, since each was new to the map.
-    invariant every later in 0..at {
-      every earlier in 0..later { not stats[earlier].is_same_file(stats[later]) }
+    invariant were_opened(files[..at], stats)
+    invariant every i, stat in stats {
+      names.get((stat.device, stat.inode)) == files[i] or led_elsewhere(files[i], stat)
     }
 
-    invariant every i in 0..at {
-      any io.File.stat(input) returned stat {
-        input.name == files[i].path().display() and stat == stats[i]
+    invariant every later in 0..at {
+      every earlier in 0..later {
+        not stats[earlier].is_same_file(stats[later])
+          or led_elsewhere(files[earlier], stats[earlier])
       }
     }
 
-    // This is tested before the read, which for a named pipe would wait for a second writer.
+    // This is tested before the read, which for a named pipe would wait for a second writer. The
+    // earlier name is looked up again, since a file that's been removed gives up its inode.
     input = io.open(file.path())
     stat = input.stat()
     identity = (stat.device, stat.inode)
-    if names.get(identity) is some(earlier) { fail NamedTwice { name: "{file}", earlier } }
-    names[identity] = "{file}"
+    if names.get(identity) is some(earlier)
+        and stat_now(earlier.path()) is some(now)
+        and now.is_same_file(stat) {
+      fail NamedTwice { name: "{file}", earlier: "{earlier}" }
+    }
+
+    names[identity] = file
     stats.push(stat)
     sources.push(Source { name: "{file}", contents: read_unchanged(input) })
   }
