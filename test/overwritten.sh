@@ -5,6 +5,7 @@ set -eu
 
 padding=30000000
 {
+  echo '# title'
   echo 'setup core a b 100 950'
   printf '#'
   head -c $padding /dev/zero | tr '\0' x
@@ -12,7 +13,7 @@ padding=30000000
 } > run
 
 # Where the two arrival times are.
-first=15
+first=23
 last=$((first + 23 + 1 + padding + 1))
 
 set_arrival() { printf %s "$2" | dd of=run bs=1 seek="$1" conv=notrunc 2> /dev/null; }
@@ -44,4 +45,6 @@ done &
 for _ in $(seq 20); do
   expect_no_pass "$PROGRAM" run
   expect_no_pass "$PROGRAM" < run
+  { read -r _; expect_no_pass "$PROGRAM"; } < run
+  expect_no_pass "$PROGRAM" <> run
 done
