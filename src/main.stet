@@ -61,13 +61,23 @@ fn read_unchanged(file: io.File) -> List<u8> {
   file.fail_if_changed(() => file.read_all())
 }
 
-fn read_stdin() -> List<u8> {
-  if io.open_stdin() is some(file) { read_unchanged(file) } else { io.read_stdin() }
-}
-
 // What a name leads to now, which is nothing if its links form a loop or its folder has been shut.
 fn stat_now(path: Path) -> io.Stat? {
   io.stat(path) catch io.Error { reason: :invalid | :denied, .. } { none }
+}
+
+fn read_stdin() -> List<u8> {
+  // A stream may be an ordinary file too, so what's behind it is looked at before it's read. If it
+  // is one, it's found to be the same afterward.
+  claim before io.read_stdin(_) { stat_now called }
+  claim if succeeds {
+    every stat_now(path) returned first {
+      path.display() == "/dev/stdin"
+        and (first?.kind != :file or after io.read_stdin(_) returned _ { stat_now returned first })
+    }
+  }
+
+  if io.open_stdin() is some(file) { read_unchanged(file) } else { io.read_stdin() }
 }
 
 // Whether no two of these are the same ordinary file.
