@@ -39,6 +39,6 @@
 - A line is left out whatever its clock is, even one that isn't defined. If no check remains, the verdict is that there are no checks.
 - Lines that were left out are named even if another error then stops the run, and before it. A line that can't be understood, or a definition that conflicts, stops the reading, so no line after it is named.
 - Of the errors that stop a run, only the first is reported. A file that stops in the middle of a line comes before a wrong count, and of counts that differ, the error names the first that's wrong.
-- A file that changes while it's being read is an error, and so is one that standard input is redirected from. A change is noticed by the file's size and modification time, so a pipe has no such check.
+- A file that changes while it's being read is an error, and so is one that standard input is redirected from, even if that's partly read already or open for writing too. Those two are checked through `/dev/stdin`, so not on a system that lacks it. The report is of what remained unread.
 - Of several names that have changed, the error gives the first. A name that can no longer be followed, through a loop of links or a folder that's been shut, has changed. New permissions on the file itself, or a new link to it, are no change.
 - Two names are the same file if they lead to the same device and inode when the later one is opened, or once the last file has been read. That goes for pipes, devices and empty files too. A copy is a different file, and so is one that's given a removed file's inode.

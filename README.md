@@ -76,6 +76,8 @@ Put the line where a cut can't remove it: in a file that the timing run doesn't 
 ### Refusing files that change
 A verdict is of the named files as they all stood at one moment. Once the last file has been read, each name that led to an ordinary file must still lead to that file, with the size and modification time that it had when it was opened. If not, the error says that it has changed. A name that's removed, or taken over even by a copy, has changed. Pipes and devices aren't checked.
 
+A file that standard input is redirected from mustn't change while it's read either, even if a script has read some of it already. The command looks at `/dev/stdin` for that.
+
 ### Refusing a misspelled exception
 An exception that matches no check gets a warning in the report, since a block is often checked against the whole chip's exceptions. With `--strict` it's an error, whether the checks pass or fail, and the error names the start and end of every such exception. If all of them match, the option changes nothing. A multicycle that matches a check is matched, even if that check is waived or a narrower one decides it.
 
@@ -177,7 +179,7 @@ In the command, only that a count of checks doesn't overflow, and that two multi
   - a file of exceptions that's cut between lines, empty or left out. A lost exception can hide a hold violation, and leaves no warning.
   - lost checks that are made up for by as many others, such as those of a copy or of an older run.
   - a cut line that something else has finished, as `cat`, `grep` or `sort` may. So name the files, and don't pipe them in.
-- **That the input came from one run.** If a rerun overwrites the input, part of the old run and part of the new can pass together, though both fail. A change is noticed only by a file's identity, size and modification time. It isn't noticed in a pipe, or in standard input that's already partly read or is open for writing too.
+- **That the input came from one run.** If a rerun overwrites the input, part of the old run and part of the new can pass together, though both fail. A change is noticed only by a file's identity, size and modification time. It isn't noticed in a pipe.
 - **That no check was given twice.** A copy of a file is a different file, and so is a pipe that it's fed into. Only a `checks` line catches those.
 - **That every exception was applied.** A multicycle that's misspelled leaves its hold check where it was, or to a wider one, which can pass a path that would fail. The report warns of it, but the exit code is still 0 unless you give `--strict`. Even that can't catch a slip that matches another check, or a pattern that matches only some of the checks that it was meant for.
 - **That no pattern reached too far.** A false path that's too wide waives checks that really fail, and a multicycle that's too wide relaxes their setup. A narrower multicycle with a smaller count relaxes hold. Only the exception table and the waived count show how far they reached, and a multicycle with no `*` has no row there.

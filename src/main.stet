@@ -69,15 +69,24 @@ fn stat_now(path: Path) -> io.Stat? {
 fn read_stdin() -> List<u8> {
   // A stream may be an ordinary file too, so what's behind it is looked at before it's read. If it
   // is one, it's found to be the same afterward.
+  claim before stat_now(path) { path.bytes == "/dev/stdin".bytes }
   claim before io.read_stdin(_) { stat_now called }
   claim if succeeds {
-    every stat_now(path) returned first {
-      path.display() == "/dev/stdin"
-        and (first?.kind != :file or after io.read_stdin(_) returned _ { stat_now returned first })
+    every stat_now(_) returned first {
+      first?.kind != :file or after io.read_stdin(_) returned _ { stat_now returned first }
     }
   }
 
-  if io.open_stdin() is some(file) { read_unchanged(file) } else { io.read_stdin() }
+  if io.open_stdin() is some(file) { return read_unchanged(file) }
+
+  // This may be a file that's partly read. Opening /dev/stdin would read it again from its start.
+  first = stat_now("/dev/stdin")
+  contents = io.read_stdin()
+  if first?.kind == :file and stat_now("/dev/stdin") != first {
+    fail io.Error { path: "standard input", reason: :changed }
+  }
+
+  contents
 }
 
 // Whether no two of these are the same ordinary file.

@@ -21,10 +21,20 @@ grep -qx 'PASS: 0 of 1 check failed' out
 expect_exit 1 "$PROGRAM" < run
 grep -qx 'FAIL: 1 of 1 check failed at 1 endpoint, WNS -550 ps, TNS -550 ps' out
 
+# Of a file that's partly read, the report is of the rest, even if the file no longer has a name.
+{ echo 'A title'; cat run; } > titled
+for opening in '< titled' '<> titled' '< titled; rm titled'; do
+  expect_exit 1 sh -c "exec $opening"'; read -r _; "$PROGRAM"'
+  grep -qx 'FAIL: 1 of 1 check failed at 1 endpoint, WNS -550 ps, TNS -550 ps' out
+done
+
 # A pipe is written while it's read, and that's no reason to refuse it.
 mkfifo pipe
 { cat run; sleep 0.1; cat exceptions; } > pipe &
 expect_exit 0 "$PROGRAM" pipe
+grep -qx 'PASS: 0 of 1 check failed' out
+{ cat run; sleep 0.1; cat exceptions; } > pipe &
+expect_exit 0 "$PROGRAM" < pipe
 grep -qx 'PASS: 0 of 1 check failed' out
 
 # One file is refused under any two names. A pipe is refused without waiting for a second writer.
