@@ -98,6 +98,117 @@ test "a name can't send escape codes to the terminal" {
     .has('\u{1b}')
 }
 
+test "an endpoint that's wider than 300 columns doesn't widen its column" {
+  long = "u/{"x".repeat(299)}"
+  input = """
+    clock c 1000
+    setup c a {long} 990 950
+    setup c a u/sum_q[12] 1000 950
+    hold c a q 20 30
+    """
+
+  expect report_of(input) == """
+    Endpoint     Clock  Fails  WNS ps  TNS ps  Failing  Checks
+    u/sum_q[12]  c      setup     -50     -50        1       1
+    {long}  c      setup     -40     -40        1       1
+    q            c      hold      -10     -10        1       1
+
+    Clock       Kind   WNS ps  TNS ps  Failing  Checks
+    c           setup     -50     -90        2       2
+    c           hold      -10     -10        1       1
+    c           both      -50    -100        3       3
+    all clocks  setup     -50     -90        2       2
+    all clocks  hold      -10     -10        1       1
+    all clocks  both      -50    -100        3       3
+
+    FAIL: 3 of 3 checks failed at 3 endpoints, WNS -50 ps, TNS -100 ps
+
+    """
+}
+
+test "a name of exactly 300 columns widens its column" {
+  long = "u/{"x".repeat(299)}"
+  widest = "u/{"y".repeat(298)}"
+  input = """
+    clock c 1000
+    setup c a {long} 990 950
+    setup c a {widest} 980 950
+    setup c a q 970 950
+    """
+
+  expect report_of(input) == """
+    {"Endpoint".pad_end(300)}  Clock  Fails  WNS ps  TNS ps  Failing  Checks
+    {long}  c      setup     -40     -40        1       1
+    {widest}  c      setup     -30     -30        1       1
+    {"q".pad_end(300)}  c      setup     -20     -20        1       1
+
+    Clock       Kind   WNS ps  TNS ps  Failing  Checks
+    c           setup     -40     -90        3       3
+    c           hold        0       0        0       0
+    c           both      -40     -90        3       3
+    all clocks  setup     -40     -90        3       3
+    all clocks  hold        0       0        0       0
+    all clocks  both      -40     -90        3       3
+
+    FAIL: 3 of 3 checks failed at 3 endpoints, WNS -40 ps, TNS -90 ps
+
+    """
+}
+
+test "a very long clock widens neither of its tables" {
+  clock = "k".repeat(301)
+  input = """
+    clock {clock} 1000
+    setup {clock} a q 1000950 950
+    """
+
+  expect report_of(input) == """
+    Endpoint  Clock  Fails    WNS ps    TNS ps  Failing  Checks
+    q         {clock}  setup  -1000000  -1000000        1       1
+
+    Clock       Kind     WNS ps    TNS ps  Failing  Checks
+    {clock}  setup  -1000000  -1000000        1       1
+    {clock}  hold          0         0        0       0
+    {clock}  both   -1000000  -1000000        1       1
+    all clocks  setup  -1000000  -1000000        1       1
+    all clocks  hold          0         0        0       0
+    all clocks  both   -1000000  -1000000        1       1
+
+    FAIL: 1 of 1 check failed at 1 endpoint, WNS -1000000 ps, TNS -1000000 ps
+
+    """
+}
+
+test "a very long start or end doesn't widen the exception table" {
+  long = "u/{"x".repeat(299)}"
+  pattern = "v/{"w".repeat(299)}*"
+  input = """
+    clock c 1000
+    multicycle op_* {long} 2
+    falsepath {pattern} cfg_q*
+    setup c op_a {long} 2900 950
+    """
+
+  expect report_of(input) == """
+    Clock       Kind   WNS ps  TNS ps  Failing  Checks
+    c           setup       0       0        0       1
+    c           hold        0       0        0       0
+    c           both        0       0        0       1
+    all clocks  setup       0       0        0       1
+    all clocks  hold        0       0        0       0
+    all clocks  both        0       0        0       1
+
+    Exception   Start  End     Cycles  Checks
+    multicycle  op_*   {long}       2       1
+    falsepath   {pattern}  cfg_q*       -       0
+
+    Warning: no check matches the false path from {pattern} to cfg_q*
+
+    PASS: 0 of 1 check failed
+
+    """
+}
+
 // The numbers in one printed row. `labels` are the words before them.
 data Printed { labels: List<Text>, worst: Int, total: Int, failing: Int }
 

@@ -87,3 +87,12 @@ awk 'BEGIN { for (n = 0; n < 100000; n++) print "multicycle a z" n, 2 }' > unmat
 [ ! -s out ]
 awk '{ print "slack: no check matches the multicycle exception from", $2, "to", $3 }' unmatched |
   sort | cmp - errors
+
+# One very long name among 100,000 failing endpoints adds only its own row to the report.
+awk 'BEGIN { print "clock c 1000"; for (n = 0; n < 100000; n++) print "setup c a q" n, 990, 950 }' > short
+long=$(head -c 3000 /dev/zero | tr '\0' x)
+echo "setup c a $long 990 950" > long
+"$PROGRAM" short | grep '^q' > expected
+"$PROGRAM" short long | head -c 10000000 > out
+grep '^q' out | cmp - expected
+grep -qx "$long  c      setup     -40     -40        1       1" out
