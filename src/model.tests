@@ -313,3 +313,85 @@ test "the report matches the model when damaged lines are left out" (
     ) fails loading.LoadError { .. }
   }
 }
+
+// Letters whose bytes, characters and columns differ. The last two aren't shown as they're written.
+table Letter | written: Str | shown: Str | columns: Int {
+  ascii      | "x"          | "x"        | 1
+  accented   | "ÿ"          | "ÿ"        | 1
+  combined   | "e\u{301}"   | "e\u{301}" | 1
+  double     | "漢"         | "漢"       | 2
+  control    | "\u{1b}"     | "\u{fffd}" | 1
+  marked     | "m\u{200e}"  | "m"        | 1
+}
+
+table Width  | columns: Int {
+  short      | 3
+  medium     | 12
+  just_under | 299
+  at_limit   | 300
+  just_over  | 301
+  huge       | 3000
+}
+
+data Name { letter: Letter, width: Width }
+
+// The stars make any name a pattern, which has a row in the exception table.
+fn Name.spelled(self, letter: Str) -> Text {
+  count = (@width.columns - 1) / @letter.columns
+  letter.repeat(count) + "*".repeat(@width.columns - count * @letter.columns)
+}
+
+fn Name.written(self) -> Text { @spelled(@letter.written) }
+fn Name.shown(self) -> Text { @spelled(@letter.shown) }
+
+// A table whose first few columns are aligned left. A cell that isn't one of the names is ASCII.
+fn laid_out(rows: [List<Text>], left_columns: Int, names: [Name]) -> Text {
+  name_widths = Map.of(names, name => (name.shown(), name.width.columns))
+  var lines = rows.map(_ => List<Text>())
+  for column in 0..rows[0].size {
+    widths = rows.map(row => name_widths.get(row[column]) else row[column].size)
+    widest = widths.filter(width => width <= 300).max() else panic("the heading is short")
+    for at, row in rows {
+      padding = if widths[at] > 300 { "" } else { " ".repeat(widest - widths[at]) }
+      lines[at].push(
+        if column < left_columns { row[column] + padding } else { padding + row[column] }
+      )
+    }
+  }
+
+  lines.map(cells => cells.join("  ")).join("\n")
+}
+
+fn cells_of(table: Str) -> List<List<Text>> {
+  table.lines().map(
+    line => line.split_text("  ").map(cell => "{cell.trim()}").filter(cell => not cell.is_empty())
+  )
+}
+
+type NamePairs = List<(Name, Name)> where 1 <= it.size <= 5
+
+test "every name is shown whole, and only those of up to 300 columns widen a table" (
+  pairs: NamePairs,
+) {
+  var input = ""
+  for (first, second) in pairs {
+    input.add("clock {first.written()} 10\nhold {first.written()} a {second.written()} 0 5\n")
+    input.add("multicycle {first.written()} {second.written()} 2\n")
+    input.add("falsepath {second.written()} {first.written()}\n")
+  }
+
+  text = report.render(loading.load([Source { name: "in", contents: copy input.bytes }]))
+  tables = text.split_text("\n\n").list()[..3]
+  [endpoints, clocks, exceptions] = tables.map(table => cells_of(table)) else panic("three tables")
+  for (first, second) in pairs {
+    expect endpoints.any(row => row[..2] == [second.shown(), first.shown()])
+    expect clocks.count(row => row[0] == first.shown()) == 3
+    expect exceptions.any(row => row[..3] == ["multicycle", first.shown(), second.shown()])
+    expect exceptions.any(row => row[..3] == ["falsepath", second.shown(), first.shown()])
+  }
+
+  names = pairs.flat_map(((first, second)) => [first, second])
+  expect tables[0] == laid_out(endpoints, 3, names)
+  expect tables[1] == laid_out(clocks, 2, names)
+  expect tables[2] == laid_out(exceptions, 3, names)
+}
