@@ -19,6 +19,7 @@
 13. A line is left out only with `--keep-going`, and only if it's a setup or hold line with the wrong number of words or a bad time. A line that can be understood is never left out.
 14. A report's warning counts each line that was left out, once. Such a line is in no table and matches no exception.
 15. A verdict is of the named files as they all stood at one moment, as far as their identity, size and time show.
+16. No name in a report is cut short.
 
 ## Other rules
 - A slack of exactly 0 passes.
@@ -32,6 +33,7 @@
 - Each check line counts, even if it repeats another, since two paths can share their start and end.
 - An endpoint that several clocks capture is totaled, listed and counted once for each.
 - Endpoints with the same worst slack are ranked by total, then by name, then by clock.
+- A name's width is that of the text that's shown, in terminal columns, so a Chinese character counts as two and a combining accent as none.
 - Clocks are listed by name, including those with no checks.
 - Periods and cycle counts are at least 1. Times may be negative. A number, slack or total that doesn't fit in a signed 64-bit integer is an error. A waived check has no slack, so only its own numbers have to fit.
 - Lines end in LF or CR LF, and a file may begin with a byte-order mark.

@@ -22,6 +22,8 @@ Build it with `stet release -o out/slack`. It reads the files that you name, or 
 
 It exits with 0 if timing is met, and with 1 if a check fails, none was timed or a line was left out. Input that can't be read or understood gives no report, only an error and exit code 2, unless `--keep-going` leaves the line out.
 
+In each of the report's tables, a name or pattern that's wider than 300 columns doesn't count toward its column's width. It's printed whole, with no padding, and the rest of its row follows after two spaces, padded as usual.
+
 Each line of input is one of these, in any order and any file. Times are whole picoseconds, and a word that starts with `#` begins a comment.
 
     checks N
@@ -165,7 +167,7 @@ These hold for every input. Those about a ledger or a report apply once the run 
 - That `--keep-going` carries on past every bad check line and names each in order, that any other error still stops it, and that it changes nothing if no line is left out.
 - That the order of lines and files never changes a report's text.
 - That the exception table has no other rows, and is left out if it has none.
-- The order of ties, clocks and exceptions, the headings, the Fails column, and the tables' layout.
+- The order of ties, clocks and exceptions, the headings, the Fails column, and the tables' layout, including that no name is cut short.
 - The other numbers in the verdict's line, and that each unused exception gets its warning, or is named in the error of `--strict`.
 - The exit code for a wrong option.
 

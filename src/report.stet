@@ -2,6 +2,7 @@
 
 import printf
 import unicode
+import ./layout
 import ./ledger { Ledger }
 import ./matcher { has_star }
 import ./ranking { Violator }
@@ -118,13 +119,15 @@ fn cells(tally: Tally) -> List<Text> {
 }
 
 fn tally_table(labels: List<Text>, rows: List<List<Text>>) -> Text {
+  proved require every row in rows { row.size == labels.size + 4 }
+
   numbers: List<Text> = ["WNS ps", "TNS ps", "Failing", "Checks"]
   alignments = labels.map(_ => unicode.Align.left) + numbers.map(_ => unicode.Align.right)
-  unicode.format_table([labels + numbers] + rows, alignments)
+  layout.table([labels + numbers] + rows, alignments)
 }
 
 fn endpoint_table(violators: [Violator]) -> Text {
-  claim violators.is_empty() or any unicode.format_table(rows, _) returned table {
+  claim violators.is_empty() or any layout.table(rows, _) returned table {
     result == table and lists_violators(rows, violators)
   }
 
@@ -148,9 +151,7 @@ fn failing_kinds(totals: Totals) -> Text {
 
 // A clock with no checks is listed too, so that a reviewer can see the gap.
 fn clock_table(ledger: Ledger) -> Text {
-  claim any unicode.format_table(rows, _) returned table {
-    result == table and lists_clocks(rows, ledger)
-  }
+  claim any layout.table(rows, _) returned table { result == table and lists_clocks(rows, ledger) }
 
   clocks = ledger.constraints.periods.keys().sorted()
   var rows = List<List<Text>>()
@@ -181,7 +182,7 @@ fn totals_rows(name: Text, totals: Totals) -> List<List<Text>> {
 // Shows a reviewer how far each pattern reached. A multicycle with no star reaches only its own
 // path.
 fn exception_table(ledger: Ledger) -> Text {
-  claim lists_exceptions([], ledger) or any unicode.format_table(rows, _) returned table {
+  claim lists_exceptions([], ledger) or any layout.table(rows, _) returned table {
     result == table and lists_exceptions(rows, ledger)
   }
 
@@ -189,7 +190,7 @@ fn exception_table(ledger: Ledger) -> Text {
   if rows.is_empty() { return "" }
 
   heading: List<Text> = ["Exception", "Start", "End", "Cycles", "Checks"]
-  unicode.format_table([heading] + rows, [:left, :left, :left, :right, :right])
+  layout.table([heading] + rows, [:left, :left, :left, :right, :right])
 }
 
 fn multicycle_rows(ledger: Ledger) -> List<List<Text>> {
