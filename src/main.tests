@@ -174,6 +174,14 @@ test "a file that's named twice is refused" with scenarios {
   })
 }
 
+test "a file that's named twice is refused, even if that makes up the count" with scenarios {
+  with_tool(() => {
+    write_file("a", "checks 3\nclock c 1000\nsetup c a z 900 950\n")
+    write_file("run/b", "hold c a z 40 30\n")
+    expect run_command("a run/b run/../a") == refusal("run/../a: this file is already named as a")
+  })
+}
+
 test "different files with the same text each count" with scenarios {
   with_tool(() => {
     for name in ["one.txt", "two.txt"] {
@@ -199,6 +207,28 @@ test "different files with the same text each count" with scenarios {
       """
 
     expect run_command("one.txt two.txt") == CommandResult { exit_code: 1, stdout }
+  })
+}
+
+test "files that don't change are accepted, even an empty one and a copy" with scenarios {
+  with_tool(() => {
+    write_file("a", "checks 2\nclock c 1000\n")
+    write_file("none", "")
+    for name in ["run/b", "run/copy"] { write_file(name, "hold c a z 40 30\n") }
+    stdout = """
+      Clock       Kind   WNS ps  TNS ps  Failing  Checks
+      c           setup       0       0        0       0
+      c           hold        0       0        0       2
+      c           both        0       0        0       2
+      all clocks  setup       0       0        0       0
+      all clocks  hold        0       0        0       2
+      all clocks  both        0       0        0       2
+
+      PASS: 0 of 2 checks failed
+
+      """
+
+    expect run_command("a none run/b run/copy") == CommandResult { exit_code: 0, stdout }
   })
 }
 
@@ -811,6 +841,40 @@ test "--keep-going can't turn a violation into a pass" with scenarios {
     expect result.stdout.ends_with(
       "\nWarning: 1 line was left out\n\nFAIL: 0 of 1 check failed, but 1 line was left out\n"
     )
+  })
+}
+
+test "a line that's left out keeps a run from passing, even on a false path" with scenarios {
+  with_tool(() => {
+    input = """
+      clock c 1000
+      falsepath cfg *
+      setup c a z 900 950
+      setup c cfg z 990 950
+      hold c cfg z INF 30
+
+      """
+
+    stdout = """
+      Clock       Kind   WNS ps  TNS ps  Failing  Checks
+      c           setup       0       0        0       1
+      c           hold        0       0        0       0
+      c           both        0       0        0       1
+      all clocks  setup       0       0        0       1
+      all clocks  hold        0       0        0       0
+      all clocks  both        0       0        0       1
+
+      Exception  Start  End  Cycles  Checks
+      falsepath  cfg    *         -       1
+
+      Warning: 1 line was left out
+
+      FAIL: 0 of 1 check failed, but 1 line was left out, 1 waived
+
+      """
+
+    expect run_command("--keep-going", input: input)
+      == CommandResult { exit_code: 1, stdout, stderr: "slack: stdin:5: {bad_time}\n" }
   })
 }
 

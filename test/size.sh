@@ -96,3 +96,12 @@ echo "setup c a $long 990 950" > long
 "$PROGRAM" short long | head -c 10000000 > out
 grep '^q' out | cmp - expected
 grep -qx "$long  c      setup     -40     -40        1       1" out
+
+# A run may have far more files than can be open at once.
+mkdir many
+awk 'BEGIN {
+  for (n = 0; n < 20000; n++) { file = "many/" n; print "setup c a q" n, 900, 950 > file; close(file) }
+}'
+printf 'clock c 1000\nchecks 20000\n' > design
+(ulimit -n 64; "$PROGRAM" design many/*) > out
+grep -qx 'PASS: 0 of 20000 checks failed' out
