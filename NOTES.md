@@ -1,15 +1,12 @@
 # Notes
 
-## Open question
-- What should `--keep-going` say when lines were left out and every timed check passes? Its ticket asks for a report on the remaining lines, which would be a PASS, but rule 6 forbids that, since a line that was left out may be a violation. So the report is printed, its verdict is `FAIL: 0 of 3 checks failed, but 1 line was left out`, and the exit code is 1.
-
 ## Rules that must always hold
 1. A multicycle exception of N moves the setup edge N periods later and the hold edge N − 1, never the same amount. It moves no check that it doesn't match.
 2. An endpoint's total is the sum of its failing checks. A passing check never adds to a total.
 3. A clock's total is the sum of its endpoints' totals, and the design's is the sum of its clocks'.
 4. An endpoint's worst slack is never greater than the slack of any one of its checks.
 5. Every failing endpoint is listed once, and the one that misses by most comes first.
-6. A design never passes while a timed check fails, while no check is timed, or because a check was skipped. Waiving isn't skipping, but leaving a line out is.
+6. A design never passes while a timed check fails, while no check is timed, or because a check was skipped. Waiving isn't skipping, but leaving a line out is, even one on a false path.
 7. A run that states its count gets a verdict only if it has exactly that many checks, counting lines that were left out, and no file of it stops in the middle of a line.
 8. No file's checks are counted twice, and nor are those of one name that's given twice.
 9. With `--strict`, a run gets a verdict only if every exception matches a check. A false path is an exception too.
@@ -41,6 +38,6 @@
 - A line is left out whatever its clock is, even one that isn't defined. If no check remains, the verdict is that there are no checks.
 - Lines that were left out are named even if another error then stops the run, and before it. A line that can't be understood, or a definition that conflicts, stops the reading, so no line after it is named.
 - Of the errors that stop a run, only the first is reported. A file that stops in the middle of a line comes before a wrong count, and of counts that differ, the error names the first that's wrong.
-- A file that changes while it's being read is an error, and so is one that standard input is redirected from, even if that's partly read already or open for writing too. Those two are checked through `/dev/stdin`, so not on a system that lacks it. The report is of what remained unread.
+- A file that changes while it's being read is an error, and so is one that standard input is redirected from, even if that's partly read already or open for writing too. The report is of what remained unread.
 - Of several names that have changed, the error gives the first. A name that can no longer be followed, through a loop of links or a folder that's been shut, has changed. New permissions on the file itself, or a new link to it, are no change.
 - Two names are the same file if they lead to the same device and inode when the later one is opened, or once the last file has been read. That goes for pipes, devices and empty files too. A copy is a different file, and so is one that's given a removed file's inode.

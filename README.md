@@ -3,7 +3,7 @@
 Keeps the worst negative slack (WNS) and the total negative slack (TNS) of a timing run's setup and hold checks, for each endpoint and each clock. It's a library, with a command that prints a signoff report.
 
 ## The command
-Build it with `stet release -o out/slack`. It reads the files that you name, or standard input. Naming one file twice, by any spelling or link, is an error.
+Build it with `stet release -o out/slack`. It reads the files that you name, or standard input if you name none. Naming one file twice, by any spelling or link, is an error.
 
     $ out/slack example.txt
     Endpoint  Clock  Fails  WNS ps  TNS ps  Failing  Checks
@@ -55,7 +55,7 @@ If there are any false paths, or multicycles with a `*`, a table of just those f
 
 Multicycles come first, and each kind is sorted by start and then end, in byte order. Checks is how many checks a multicycle decides, or how many a false path matches, so one check may count in several rows.
 
-Two million checks with 200 patterns take 2 to 3 seconds, or 8 to 14 if nearly every pattern matches, or nearly matches, every check. Each pattern is tried on every check and on every other pattern of its kind, so many thousands of them are slow. Exceptions with no `*` are looked up, and there can be millions.
+Two million checks with 200 patterns take 2 to 3 seconds, or 8 to 14 if nearly every pattern matches, or nearly matches, every check. Each pattern is tried on every check and on every other pattern of its kind, so many thousands of them are slow. Exceptions with no `*` are looked up, and there can be millions. These timings are for short names, and names of hundreds of bytes take several times as long.
 
 ### False paths
 A false path waives every setup and hold check that it matches, whatever multicycles match too. It may be repeated. A waived check has no slack, and isn't in the endpoint or clock tables. It still counts toward `checks N`, and its clock must still be defined. Every other check is timed.
@@ -88,7 +88,7 @@ A timing tool may write `INF` or `N/A` for a time. With `--keep-going`, a line t
 
 A line that's left out is in no table and matches no exception, so `--strict` refuses an exception that only it would have matched. It still counts toward `checks N`.
 
-**A run that leaves a line out never passes,** since that line may be a violation. If every timed check passes, it exits with 1, and its report ends:
+**A run that leaves a line out never passes,** even if that line is on a false path. If every timed check passes, it exits with 1, and its report ends:
 
     Warning: 1 line was left out
 
@@ -127,6 +127,7 @@ These hold for every input. Those about a ledger or a report apply once the run 
 - Every file that's named is read whole. If none is named, standard input is read to its end.
 - Reading succeeds only if no ordinary file was opened under two of the names, by its device and inode. Two names can have opened the same pipe or device only if the first was then found to lead elsewhere.
 - Reading succeeds only if, after the last read, each name that led to an ordinary file was found to lead to the same device and inode, with the size and time that it had when it was opened.
+- If standard input is read as a stream, and `/dev/stdin` was found to be an ordinary file before that, reading succeeds only if it's found the same afterward.
 - The ledger has each check line once, unless it's left out, with the names and times that were written. It has no other check.
 - The ledger has just the clocks and exceptions that were written. Only blank lines, comments and the lines that are left out are passed over.
 - The ledger counts as left out each setup or hold line with the wrong number of words or a bad time, once, and no other line. So a line that can be understood is never left out. Without `--keep-going`, a run with a bad check line exits with 2.
@@ -161,7 +162,7 @@ These hold for every input. Those about a ledger or a report apply once the run 
 
 ## What's only tested
 - That an error in the input, or under `--strict`, prints no report.
-- That a file which changes while it's being read is refused, with the gaps given below, and that different files with the same text are accepted.
+- That those checks on files do refuse a run whose input changes, with the gaps given below, and that files which don't change are accepted, even different ones with the same text. For standard input that's redirected with a plain `< file`, the check itself is only tested.
 - That an error about files that change is true of them, and that a pipe's name that's given twice is refused even if it's taken over in between.
 - That valid input always loads, that a correct `checks` line changes nothing in the report, that a bare CR is refused as a line ending, and the text and line number of an error, including which two multicycles a disagreement names.
 - That `--keep-going` carries on past every bad check line and names each in order, that any other error still stops it, and that it changes nothing if no line is left out.
@@ -171,7 +172,7 @@ These hold for every input. Those about a ledger or a report apply once the run 
 - The other numbers in the verdict's line, and that each unused exception gets its warning, or is named in the error of `--strict`.
 - The exit code for a wrong option.
 
-Whole reports are compared with a simple model on generated runs, with overlapping patterns, shuffled lines and damaged ones. The built command is run on a million checks with 200 clocks, and every row that it prints is compared with awk's. So are its exception table and verdict on two million checks with 200 patterns, and it's run on patterns with very many stars. With `--keep-going`, it's run on two million checks of which three, or half, are bad.
+Whole reports are compared with a simple model on generated runs, with overlapping patterns, shuffled lines and damaged ones. The built command is run on a million checks with 200 clocks, and every row that it prints is compared with awk's. So are its exception table and verdict on two million checks with 200 patterns, and it's run on patterns with very many stars. With `--keep-going`, it's run on two million checks of which three, or half, are bad. It's also run on 20,000 files, on real files and links that change during the run, and with one very long name among 100,000.
 
 ## What's checked at run time
 In the command, only that a count of checks doesn't overflow, and that two multicycles can be named when their counts disagree. The proofs don't cover running out of memory.
@@ -181,8 +182,14 @@ In the command, only that a count of checks doesn't overflow, and that two multi
   - a file of exceptions that's cut between lines, empty or left out. A lost exception can hide a hold violation, and leaves no warning.
   - lost checks that are made up for by as many others, such as those of a copy or of an older run.
   - a cut line that something else has finished, as `cat`, `grep` or `sort` may. So name the files, and don't pipe them in.
-- **That the input came from one run.** If a rerun overwrites the input, part of the old run and part of the new can pass together, though both fail. A change is noticed only by a file's identity, size and modification time. It isn't noticed in a pipe.
+  - a line that `cat` has joined to another file's unfinished comment. If one file ends in a comment with no LF, the next one's first line becomes part of it, so an exception can be lost.
+- **That standard input was read.** It's ignored when files are named, unless `/dev/stdin` is one of them. So `cat bad | slack good` can pass.
+- **That the input came from one run.** Part of an old run and part of a new one can pass together, though both fail. These aren't noticed:
+  - a change in a pipe, or in a file that's fed into one.
+  - a change that keeps the size and modification time. A write through a memory map may, and so does `cp -p` of a file's own copy, if that's given the same inode.
+  - a half-finished rerun that writes nothing during the reading.
+  - a change to standard input that's partly read or open for writing too, if the system has no `/dev/stdin` that the command may look at.
 - **That no check was given twice.** A copy of a file is a different file, and so is a pipe that it's fed into. Only a `checks` line catches those.
 - **That every exception was applied.** A multicycle that's misspelled leaves its hold check where it was, or to a wider one, which can pass a path that would fail. The report warns of it, but the exit code is still 0 unless you give `--strict`. Even that can't catch a slip that matches another check, or a pattern that matches only some of the checks that it was meant for.
 - **That no pattern reached too far.** A false path that's too wide waives checks that really fail, and a multicycle that's too wide relaxes their setup. A narrower multicycle with a smaller count relaxes hold. Only the exception table and the waived count show how far they reached, and a multicycle with no `*` has no row there.
-- **That the library took every check.** A ledger doesn't remember one that `add` refused, so a caller that carries on can still meet timing. The command stops there with an error.
+- **That the library took every check.** A ledger doesn't remember one that `add` refused, so a caller that carries on can still meet timing. Such a caller should count the check as left out, with `Ledger.leave_out`. The command stops there with an error.
