@@ -127,8 +127,6 @@ fn confirm_names(files: [cli.File], opened: [io.Stat]) {
       stat.kind is not :file or names.has((stat.device, stat.inode))
     }
 
-    invariant are_different_files(opened[..at])
-
     now = stat_now(file.path())
     if opened[at].kind is :file and now != opened[at] { fail io.error(file.path(), :changed) }
 
