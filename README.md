@@ -125,7 +125,7 @@ These hold for every input. Those about a ledger or a report apply once the run 
 
 **Reading**
 - Every file that's named is read whole. If none is named, standard input is read to its end.
-- Reading succeeds only if no ordinary file was opened under two of the names, by its device and inode. Two names can have opened the same pipe or device only if the first was then found to lead elsewhere.
+- Reading succeeds only if no ordinary file was opened under two of the names, by its device and inode. Two names can have opened the same pipe or device only if the first was found to lead elsewhere.
 - Reading succeeds only if, after the last read, each name that led to an ordinary file was found to lead to the same device and inode, with the size and time that it had when it was opened.
 - If standard input is read as a stream, and `/dev/stdin` was found to be an ordinary file before that, reading succeeds only if it's found the same afterward.
 - The ledger has each check line once, unless it's left out, with the names and times that were written. It has no other check.
@@ -186,7 +186,7 @@ In the command, only that a count of checks doesn't overflow, and that two multi
 - **That standard input was read.** It's ignored when files are named, unless `/dev/stdin` is one of them. So `cat bad | slack good` can pass.
 - **That the input came from one run.** Part of an old run and part of a new one can pass together, though both fail. These aren't noticed:
   - a change in a pipe, or in a file that's fed into one.
-  - a change that keeps the size and modification time. A write through a memory map may, and so does `cp -p` of a file's own copy, if that's given the same inode.
+  - a change that keeps the file's size and modification time, as a write through a memory map may. That includes removing a file and putting back a copy with `cp -p`, if the disk gives the copy the same inode.
   - a half-finished rerun that writes nothing during the reading.
   - a change to standard input that's partly read or open for writing too, if the system has no `/dev/stdin` that the command may look at.
 - **That no check was given twice.** A copy of a file is a different file, and so is a pipe that it's fed into. Only a `checks` line catches those.

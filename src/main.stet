@@ -63,6 +63,11 @@ fn read_unchanged(file: io.File) -> List<u8> {
 
 // What a name leads to now, which is nothing if its links form a loop or its folder has been shut.
 fn stat_now(path: Path) -> io.Stat? {
+  claim before io.stat(asked) { asked.bytes == path.bytes }
+  claim if succeeds {
+    io.stat returned result or (result is none and io.stat failed _)
+  }
+
   io.stat(path) catch io.Error { reason: :invalid | :denied, .. } { none }
 }
 
