@@ -1,43 +1,46 @@
 # Notes
 
 ## Rules that must always hold
-1. A multicycle exception of N moves the setup edge N periods later and the hold edge N − 1, never the same amount. It moves no check that it doesn't match.
-2. An endpoint's total is the sum of its failing checks. A passing check never adds to a total.
-3. A clock's total is the sum of its endpoints' totals, and the design's is the sum of its clocks'.
+1. A timed check's edges move only by the count N that all its narrowest matching multicycles agree on. The setup edge moves N periods later and the hold edge N − 1, never the same amount. If no multicycle matches, they don't move.
+2. Every check that isn't left out is either timed or waived, once. It's waived exactly when a false path matches it, and the verdict says how many were.
+3. An endpoint's total is the sum of its failing checks, a clock's is the sum of its endpoints', and the design's is the sum of its clocks'. A passing check never adds to a total.
 4. An endpoint's worst slack is never greater than the slack of any one of its checks.
 5. Every failing endpoint is listed once, and the one that misses by most comes first.
 6. A design never passes while a timed check fails, while no check is timed, or because a check was skipped. Waiving isn't skipping, but leaving a line out is, even one on a false path.
-7. A run that states its count gets a verdict only if it has exactly that many checks, counting lines that were left out, and no file of it stops in the middle of a line.
-8. No file's checks are counted twice, and nor are those of one name that's given twice.
-9. With `--strict`, a run gets a verdict only if every exception matches a check. A false path is an exception too.
-10. Every check that isn't left out is either timed or waived, once. It's waived exactly when a false path matches it, and the verdict says how many were.
-11. A timed check's edges move only by the count that all its narrowest matching multicycles agree on, and not at all if none matches.
-12. The order of lines and files never changes a report.
-13. A line is left out only with `--keep-going`, and only if it's a setup or hold line with the wrong number of words or a bad time. A line that can be understood is never left out.
-14. A report's warning counts each line that was left out, once. Such a line is in no table and matches no exception.
-15. A verdict is of the named files as they all stood at one moment, as far as their identity, size and time show.
-16. No name in a report is cut short.
+7. A line is left out only with `--keep-going`, and only if it's a setup or hold line with the wrong number of words or a bad time, so never if it can be understood. The report's warning counts it once, and it's in no table and matches no exception.
+8. A run that states its count gets a verdict only if it has exactly that many checks, counting lines that were left out, and no file of it stops in the middle of a line.
+9. With `--strict`, a run gets a verdict only if every multicycle and every false path matches a check.
+10. A verdict is of the named files as they all stood at one moment, as far as their identity, size and time show. No file's checks are counted twice, and nor are those of one name that's given twice.
+11. The order of lines and files never changes a report.
+12. No name in a report is cut short.
 
 ## Other rules
-- A slack of exactly 0 passes.
+**Input**
+- Lines end in LF or CR LF, and a file may begin with a byte-order mark. A file that has only the mark isn't empty, so a run that states its count refuses it.
 - Names and patterns are UTF-8, have no spaces and don't start with `#`. Capitals matter.
-- A `*` in an exception can't be escaped, so an exception for a name that has one matches other names too.
+- Periods and cycle counts are at least 1. Times may be negative. A number, slack or total that doesn't fit in a signed 64-bit integer is an error. A waived check has no slack, so only its own numbers have to fit.
+- A clock or a multicycle may be repeated with the same number. Another number is an error.
+- Each check line counts, even if it repeats another, since two paths can share their start and end.
+- A line is left out whatever its clock is, even one that isn't defined. If no check remains, the verdict is that there are no checks.
+
+**Exceptions**
+- A `*` can't be escaped, so an exception for a name that has one matches other names too.
 - Patterns that are spelled differently, such as `a*` and `a**`, are different exceptions even if they match the same names. Neither is narrower, and each has its row.
 - An exception applies under every clock. One check is enough to match it, whether setup or hold, timed or waived.
-- A clock or a multicycle may be repeated with the same number. Another number is an error.
-- If a check's narrowest multicycles disagree, the error names the first of them by start and then end, and the first that has another count. An undefined clock comes before that.
-- Warnings are sorted by the text that they show, so a control character sorts as the U+FFFD that replaces it.
-- Each check line counts, even if it repeats another, since two paths can share their start and end.
-- An endpoint that several clocks capture is totaled, listed and counted once for each.
-- Endpoints with the same worst slack are ranked by total, then by name, then by clock.
-- A name's width is that of the text that's shown, in terminal columns, so a Chinese character counts as two and a combining accent as none.
-- Clocks are listed by name, including those with no checks.
-- Periods and cycle counts are at least 1. Times may be negative. A number, slack or total that doesn't fit in a signed 64-bit integer is an error. A waived check has no slack, so only its own numbers have to fit.
-- Lines end in LF or CR LF, and a file may begin with a byte-order mark.
-- A file that has only a byte-order mark isn't empty, so a run that states its count refuses it.
-- A line is left out whatever its clock is, even one that isn't defined. If no check remains, the verdict is that there are no checks.
-- Lines that were left out are named even if another error then stops the run, and before it. A line that can't be understood, or a definition that conflicts, stops the reading, so no line after it is named.
-- Of the errors that stop a run, only the first is reported. A file that stops in the middle of a line comes before a wrong count, and of counts that differ, the error names the first that's wrong.
-- A file that changes while it's being read is an error, and so is one that standard input is redirected from, even if that's partly read already or open for writing too. The report is of what remained unread.
-- Of several names that have changed, the error gives the first. A name that can no longer be followed, through a loop of links or a folder that's been shut, has changed. New permissions on the file itself, or a new link to it, are no change.
+
+**Files**
 - Two names are the same file if they lead to the same device and inode when the later one is opened, or once the last file has been read. That goes for pipes, devices and empty files too. A copy is a different file, and so is one that's given a removed file's inode.
+- A name that can no longer be followed, through a loop of links or a folder that's been shut, has changed. New permissions on the file itself, or a new link to it, are no change.
+- If standard input is a file that's partly read already, the report is of what remained unread.
+
+**The report**
+- A slack of exactly 0 passes.
+- Endpoints with the same worst slack are ranked by total, then by name, then by clock.
+- Clocks are listed by name, including those with no checks.
+- Warnings are sorted by the text that they show, so a control character sorts as the U+FFFD that replaces it.
+- A name's width is that of the text that's shown, in terminal columns, so a Chinese character counts as two and a combining accent as none.
+
+**Errors**
+- Of the errors that stop a run, only the first is reported. Of several names that have changed, it gives the first. A file that stops in the middle of a line comes before a wrong count, and of counts that differ, it names the first that's wrong.
+- If a check's narrowest multicycles disagree, the error names the first of them by start and then end, and the first that has another count. An undefined clock comes before that.
+- Lines that were left out are named even if another error then stops the run, and before it. A line that can't be understood, or a definition that conflicts, stops the reading, so no line after it is named.
