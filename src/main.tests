@@ -1,8 +1,15 @@
+// Runs the whole command on a simulated machine. The tests in end_to_end/ do too, a subject to each
+// file, with the helpers here.
+
 import file_details
 import sim
 import server/scenarios { CommandResult, run_command, write_file }
 
-fn with_tool(scene: fn()) {
+pub const bad_time = "a time must be a whole number of picoseconds that fits in 64 bits"
+pub const bad_fields = "expected setup or hold, then CLOCK START END ARRIVAL REQUIRED"
+pub const cut_short = "this line may have been cut short, as it doesn't end in LF or CR LF"
+
+pub fn with_tool(scene: fn()) {
   files: [(Str, [u8])] = [
     ("clocks", "clock core 1000\n"),
     ("checks", "setup core a b 1500 950\n"),
@@ -11,6 +18,11 @@ fn with_tool(scene: fn()) {
   ]
 
   scenarios.run(main, autostart: false, files: files, scene)
+}
+
+// What a run gives when it stops with this error.
+pub fn refusal(message: Str) -> CommandResult {
+  CommandResult { exit_code: 2, stderr: "slack: {message}\n" }
 }
 
 // The exit code, and the last line of the report.
@@ -32,18 +44,10 @@ test "the exit code follows the verdict" with scenarios {
 
 test "an error gives no report" with scenarios {
   with_tool(() => {
-    expect run_command("clocks bad") == CommandResult {
-      exit_code: 2,
-      stderr: "slack: bad:2: expected setup or hold, then CLOCK START END ARRIVAL REQUIRED\n",
-    }
-
-    expect run_command("", input: "hold c a b 1 1") == CommandResult {
-      exit_code: 2,
-      stderr: "slack: stdin:1: this check's clock isn't defined\n",
-    }
-
-    expect run_command("clocks missing")
-      == CommandResult { exit_code: 2, stderr: "slack: \"missing\": no such file or folder\n" }
+    expect run_command("clocks bad") == refusal("bad:2: {bad_fields}")
+    expect run_command("", input: "hold c a b 1 1")
+      == refusal("stdin:1: this check's clock isn't defined")
+    expect run_command("clocks missing") == refusal("\"missing\": no such file or folder")
     expect run_command("--nope").exit_code == 2
   })
 }
@@ -107,62 +111,6 @@ test "a report is that of a file as it was before a write or after it, and never
       if operation == 1 { expect result == whole_reports[1] }
       if operation == last_operation { expect result == whole_reports[0] }
     }
-  })
-}
-
-fn refusal(message: Str) -> CommandResult {
-  CommandResult { exit_code: 2, stderr: "slack: {message}\n" }
-}
-
-test "a run that has the checks it states gets its usual report" with scenarios {
-  with_tool(() => {
-    write_file(
-      "design.txt",
-      "checks 3 # from the timing run\nclock core 1000\nmulticycle op_a mul_q 2\n",
-    )
-    write_file("setup.txt", "setup core op_a mul_q 3000 950\r\nsetup core op_b flag 800 950\r\n")
-    write_file("hold.txt", "hold core op_a mul_q 1000 30\n# hold core op_b flag 0 30\nchecks 3\n")
-    write_file("none.txt", "")
-    stdout = """
-      Endpoint  Clock  Fails  WNS ps  TNS ps  Failing  Checks
-      mul_q     core   both      -50     -80        2       2
-
-      Clock       Kind   WNS ps  TNS ps  Failing  Checks
-      core        setup     -50     -50        1       2
-      core        hold      -30     -30        1       1
-      core        both      -50     -80        2       3
-      all clocks  setup     -50     -50        1       2
-      all clocks  hold      -30     -30        1       1
-      all clocks  both      -50     -80        2       3
-
-      FAIL: 2 of 3 checks failed at 1 endpoint, WNS -50 ps, TNS -80 ps
-
-      """
-
-    expect run_command("design.txt setup.txt hold.txt none.txt")
-      == CommandResult { exit_code: 1, stdout }
-  })
-}
-
-test "a run with fewer or more checks than it states is refused" with scenarios {
-  with_tool(() => {
-    write_file("good.txt", "checks 417\nclock c 1000\nhold c a z 100 30\n")
-    write_file("empty.txt", "")
-    expect run_command("good.txt empty.txt")
-      == refusal("good.txt:1: this line's count of checks is 417, but the run has 1")
-    expect run_command("", input: "checks 1\nclock c 1000\nhold c a z 100 30\nhold c a z 100 30\n")
-      == refusal("stdin:1: this line's count of checks is 1, but the run has 2")
-  })
-}
-
-test "a run that states its count doesn't pass on a number that was cut short" with scenarios {
-  with_tool(() => {
-    write_file("design.txt", "checks 1\nclock c 1000\n")
-    write_file("died.txt", "hold c a z 20 3")
-    cut = "this line may have been cut short, as it doesn't end in LF or CR LF"
-    expect run_command("design.txt died.txt") == refusal("died.txt:1: {cut}")
-    expect run_command("", input: "checks 1\nclock c 1000\nhold c a z 20 3")
-      == refusal("stdin:3: {cut}")
   })
 }
 
@@ -373,84 +321,6 @@ test "whatever happens to the files, a report is of them all at one moment and a
         break
       }
     }
-  })
-}
-
-test "with --strict, misspelled exceptions are refused and don't hide a violation" with scenarios {
-  with_tool(() => {
-    input = "clock c 1000\nmulticycle a zz 2\nmulticycle b wrong_q 2\nhold c a z 100 30\n"
-    expect run_command("--strict", input: input) == CommandResult {
-      exit_code: 2,
-      stderr: "slack: no check matches the multicycle exception from a to zz\n"
-        + "slack: no check matches the multicycle exception from b to wrong_q\n",
-    }
-  })
-}
-
-test "with --strict, a run whose exceptions all match gets its usual report" with scenarios {
-  with_tool(() => {
-    stdout = """
-      Endpoint  Clock  Fails  WNS ps  TNS ps  Failing  Checks
-      z         c      hold     -930    -930        1       1
-
-      Clock       Kind   WNS ps  TNS ps  Failing  Checks
-      c           setup       0       0        0       0
-      c           hold     -930    -930        1       1
-      c           both     -930    -930        1       1
-      all clocks  setup       0       0        0       0
-      all clocks  hold     -930    -930        1       1
-      all clocks  both     -930    -930        1       1
-
-      FAIL: 1 of 1 check failed at 1 endpoint, WNS -930 ps, TNS -930 ps
-
-      """
-
-    expect run_command("--strict", input: "clock c 1000\nmulticycle a z 2\nhold c a z 100 30\n")
-      == CommandResult { exit_code: 1, stdout }
-  })
-}
-
-type Pin = a | b | c
-
-data Hop { start: Pin, end: Pin }
-data Hold { hop: Hop, arrival: Arrival }
-
-test "--strict names just the exceptions that match no check, and else changes nothing" (
-  exceptions: List<Hop>,
-  holds: List<Hold>,
-) with scenarios {
-  var input = "clock core 1000\n"
-  for hop in exceptions { input.add("multicycle {hop.start.name} {hop.end.name} 2\n") }
-  for hold in holds {
-    input.add("hold core {hold.hop.start.name} {hold.hop.end.name} {hold.arrival} 30\n")
-  }
-
-  var stderr = ""
-  for start in Pin.all {
-    for end in Pin.all {
-      hop = Hop { start, end }
-      if exceptions.has(hop) and not holds.any(hold => hold.hop == hop) {
-        stderr.add(
-          "slack: no check matches the multicycle exception from {start.name} to {end.name}\n"
-        )
-      }
-    }
-  }
-
-  with_tool(() => {
-    usual = run_command("", input: input)
-    expect usual.exit_code < 2 and usual.stderr == ""
-    expect run_command("--strict", input: input)
-      == if stderr.is_empty() { usual } else { CommandResult { exit_code: 2, stderr } }
-  })
-}
-
-test "--strict shows a long name whole, and sends no escape codes to the terminal" with scenarios {
-  with_tool(() => {
-    long = "top/u1".repeat(5000)
-    result = run_command("--strict", input: "multicycle {long} x\u{1b}[31my 2\n")
-    expect result.exit_code == 2 and result.stdout == ""
-    expect result.stderr.contains(" from {long} to x") and not result.stderr.has('\u{1b}')
   })
 }
 
@@ -697,25 +567,12 @@ test "a disagreement shows long names whole, and sends no escape codes" with sce
   })
 }
 
-test "with --strict, a misspelled false path is refused, after the multicycles" with scenarios {
-  with_tool(() => {
-    input = "clock c 100\nfalsepath snyc/* *\nsetup c sync/a z 0 50\n"
-    unmatched = "no check matches the false path from snyc/* to *"
-    expect run_command("--strict", input: input) == refusal(unmatched)
-    expect run_command("--strict", input: "{input}multicycle z* * 2\n")
-      == refusal("no check matches the multicycle exception from z* to *\nslack: {unmatched}")
-  })
-}
-
 test "a waived check's clock must be defined" with scenarios {
   with_tool(() => {
     write_file("run.txt", "clock c 100\nfalsepath a *\nsetup c b z 0 50\nsetup nope a z 0 50\n")
     expect run_command("run.txt") == refusal("run.txt:4: this check's clock isn't defined")
   })
 }
-
-const bad_time = "a time must be a whole number of picoseconds that fits in 64 bits"
-const bad_fields = "expected setup or hold, then CLOCK START END ARRIVAL REQUIRED"
 
 test "--keep-going names each bad check line, and reports on the rest" with scenarios {
   with_tool(() => {
@@ -898,9 +755,8 @@ test "with --keep-going, any other error still gives no report" with scenarios {
 
     write_file("design.txt", "checks 2\nclock core 1000\n")
     write_file("run.txt", "setup core b q 990 950\nhold core b q 4")
-    cut = "this line may have been cut short, as it doesn't end in LF or CR LF"
     expect run_command("--keep-going design.txt run.txt")
-      == refusal("run.txt:2: {bad_fields}\nslack: run.txt:2: {cut}")
+      == refusal("run.txt:2: {bad_fields}\nslack: run.txt:2: {cut_short}")
   })
 }
 
