@@ -122,32 +122,46 @@ test "each file is counted once or the run is refused, however its files are nam
   })
 }
 
-const last_operation = 40
+// Runs the command with the files changed just before its first file operation, then just before
+// its second, and so on until it has no more. `reset` puts the files back before each run. Every
+// result has to be that of the files before the change or after it, or one of the refusals.
+fn expect_no_mix(command: Str, refusals: [CommandResult], reset: fn(), change: concurrent fn()) {
+  reset()
+  before = run_command(command)
+  change()
+  after = run_command(command)
 
-// Runs the command on a file that's given new contents just before one of its file operations.
-fn run_while_written(before: Str, after: Str, operation: Int) -> CommandResult {
-  write_file("run", before)
-  (result, written) = sim.pause_at_file_operation(
-    operation,
-    1m,
-    () => run_command("clocks run"),
-    _ => write_file("run", after),
-  )
+  var operation = 0
+  loop {
+    operation += 1
+    reset()
+    (result, changed) =
+      sim.pause_at_file_operation(operation, 1m, () => run_command(command), _ => change())
+    expect result == before or result == after or refusals.has(result)
 
-  if operation == last_operation { expect written is none }  // So no operation was left out.
-  result
+    // A change that comes before the first operation, or after the last, is no reason to refuse.
+    if operation == 1 { expect result == after }
+    if changed is none {
+      expect result == before
+      return
+    }
+  }
 }
 
-fn refused_as_changed() -> CommandResult { refusal("\"run\": it has changed since it was read") }
+fn expect_no_mix_of_texts(before: Str, after: Str) {
+  expect_no_mix(
+    "clocks run",
+    refusals: [refusal("\"run\": it has changed since it was read")],
+    reset: () => write_file("run", before),
+    change: () => write_file("run", after),
+  )
+}
 
 test "a failing run that's overwritten by another while it's read doesn't pass" with scenarios {
   // The start of the first and the end of the second would pass.
   passing = "setup core a b 100 950\n".repeat(4000)
   failing = "setup core a b 999 950\n"
-  with_tool(() => {
-    result = run_while_written(passing + failing, failing + passing, each(1..=last_operation))
-    expect result == run_command("clocks run") or result == refused_as_changed()
-  })
+  with_tool(() => expect_no_mix_of_texts(passing + failing, failing + passing))
 }
 
 type Arrival = Int where 0 <= it <= 1999
@@ -164,21 +178,7 @@ test "a report is that of a file as it was before a write or after it, and never
   before: Arrivals,
   after: Arrivals,
 ) with scenarios {
-  with_tool(() => {
-    whole_reports = [before, after].map(arrivals => {
-      write_file("run", run_of(arrivals))
-      run_command("clocks run")
-    })
-
-    for operation in 1..=last_operation {
-      result = run_while_written(run_of(before), run_of(after), operation)
-      expect whole_reports.has(result) or result == refused_as_changed()
-
-      // A write that comes before the first read, or after the last, is no reason to refuse.
-      if operation == 1 { expect result == whole_reports[1] }
-      if operation == last_operation { expect result == whole_reports[0] }
-    }
-  })
+  with_tool(() => expect_no_mix_of_texts(run_of(before), run_of(after)))
 }
 
 // What a rerun or a sync tool may do to the twins.
@@ -247,31 +247,14 @@ test "whatever happens to the files, a report is of them all at one moment and a
 ) with scenarios {
   with_tool(() => {
     names = namings.map(naming => naming.name())
-    command = "clocks {names.join(" ")}"
     make_distinct_twins()
-    before = run_command(command)
     stats_before = stats_of(names)
     make_changes(changes)
-    after = run_command(command)
-    refusals = true_refusals(names, stats_before, stats_of(names))
-
-    var operation = 0
-    loop {
-      operation += 1
-      make_distinct_twins()
-      (result, changed) = sim.pause_at_file_operation(
-        operation,
-        1m,
-        () => run_command(command),
-        _ => make_changes(changes),
-      )
-
-      expect result == before or result == after or refusals.has(result)
-      if operation == 1 { expect result == after }
-      if changed is none {
-        expect result == before
-        break
-      }
-    }
+    expect_no_mix(
+      "clocks {names.join(" ")}",
+      refusals: true_refusals(names, stats_before, stats_of(names)),
+      reset: make_distinct_twins,
+      change: () => make_changes(changes),
+    )
   })
 }
