@@ -164,6 +164,29 @@ test "a line that's left out keeps a run from passing, even on a false path" wit
   })
 }
 
+test "a run whose checks are all left out has none, whatever their clocks" with scenarios {
+  with_tool(() => {
+    stdout = """
+      Clock       Kind   WNS ps  TNS ps  Failing  Checks
+      c           setup       0       0        0       0
+      c           hold        0       0        0       0
+      c           both        0       0        0       0
+      all clocks  setup       0       0        0       0
+      all clocks  hold        0       0        0       0
+      all clocks  both        0       0        0       0
+
+      Warning: 2 lines were left out
+
+      FAIL: there are no checks
+
+      """
+
+    stderr = "slack: stdin:3: {bad_time}\nslack: stdin:4: {bad_fields}\n"
+    expect run_command("--keep-going", input: "checks 2\nclock c 100\nsetup nope a z INF 0\nhold\n")
+      == CommandResult { exit_code: 1, stdout, stderr }
+  })
+}
+
 test "with --keep-going, any other error still gives no report" with scenarios {
   with_tool(() => {
     expect run_command(
@@ -186,5 +209,22 @@ test "with --keep-going, any other error still gives no report" with scenarios {
     write_file("run.txt", "setup core b q 990 950\nhold core b q 4")
     expect run_command("--keep-going design.txt run.txt")
       == refusal("run.txt:2: {bad_fields}\nslack: run.txt:2: {cut_short}")
+  })
+}
+
+test "a line that's left out is named before a later file's conflict" with scenarios {
+  with_tool(() => {
+    write_file("a.txt", "clock c 1000\nsetup c a z N/A 950\n")
+    write_file("b.txt", "# block\nclock c 999\n")
+    expect run_command("--keep-going a.txt b.txt")
+      == refusal("a.txt:2: {bad_time}\nslack: b.txt:2: this clock already has a period of 1000")
+  })
+}
+
+test "--keep-going doesn't pass over a check that a bare CR hides in a comment" with scenarios {
+  with_tool(() => {
+    input = "clock c 1000\nsetup c a z 900 950\n# old\rsetup c a z 990 950\n"
+    expect run_command("--keep-going", input: input)
+      == refusal("stdin:3: lines must end in LF or CR LF")
   })
 }
