@@ -7,6 +7,9 @@
 // - `read_stdin` catches such a write when standard input has to be read as a stream, because it's
 //   partly read already or open for writing too.
 // - `confirm_names` catches a named file that's written, replaced or removed after its own read.
+//
+// A file that's named twice would have its checks counted twice. `Names.add` refuses that as each
+// file is opened, and again in `confirm_names`, since a name may lead somewhere new by then.
 
 import cli
 import io
@@ -49,12 +52,11 @@ pub fn read_sources(files: [cli.File]) -> List<Source> {
 
   if files.is_empty() { return [Source { name: "stdin", contents: read_stdin() }] }
 
-  var sources = List<Source>(), stats = List<io.Stat>()
-  var names = Map<(Int, Int), cli.File>()  // by device and inode
+  var sources = List<Source>(), stats = List<io.Stat>(), names = Names {}
   for at, file in files {
     invariant were_opened(files[..at], stats)
     invariant every i, stat in stats {
-      names.get((stat.device, stat.inode)) == files[i] or led_elsewhere(files[i], stat)
+      names.get(stat) == files[i] or led_elsewhere(files[i], stat)
     }
 
     invariant every later in 0..at {
@@ -64,18 +66,11 @@ pub fn read_sources(files: [cli.File]) -> List<Source> {
       }
     }
 
-    // This is tested before the read, which for a named pipe would wait for a second writer. The
-    // earlier name is looked up again, since a file that's been removed gives up its inode.
     input = io.open(file.path())
     stat = input.stat()
-    identity = (stat.device, stat.inode)
-    if names.get(identity) is some(earlier)
-        and stat_now(earlier.path()) is some(now)
-        and now.is_same_file(stat) {
-      fail NamedTwice { name: "{file}", earlier: "{earlier}" }
-    }
 
-    names[identity] = file
+    // This comes before the read, which for a named pipe would wait for a second writer.
+    names.add(file, stat, recheck_earlier: true)
     stats.push(stat)
     sources.push(Source { name: "{file}", contents: read_unchanged(input) })
   }
@@ -140,24 +135,38 @@ fn confirm_names(files: [cli.File], opened: [io.Stat]) {
   // No ordinary file was read twice, whatever its names.
   claim if succeeds { are_different_files(opened) }
 
-  var names = Map<(Int, Int), cli.File>()  // by device and inode
+  var names = Names {}
   for at, file in files {
-    invariant every stat in opened[..at] {
-      stat.kind is not :file or names.has((stat.device, stat.inode))
-    }
+    invariant every stat in opened[..at] { stat.kind is not :file or names.get(stat) is not none }
 
     now = stat_now(file.path())
     if opened[at].kind is :file and now != opened[at] { fail io.error(file.path(), :changed) }
 
     // A pipe may be replaced, so its name could have been opened twice as two different files.
-    stat = now else continue
-    identity = (stat.device, stat.inode)
-    if names.get(identity) is some(earlier) {
-      fail NamedTwice { name: "{file}", earlier: "{earlier}" }
-    }
-
-    names[identity] = file
+    if now is some(stat) { names.add(file, stat, recheck_earlier: false) }
   }
+}
+
+// The latest name that was found to lead to each file.
+type Names { by_device_and_inode: Map<(Int, Int), cli.File> = Map() }
+
+fn Names.get(self, stat: io.Stat) -> cli.File? {
+  @by_device_and_inode.get((stat.device, stat.inode))
+}
+
+// Notes that this name leads to this file, and fails if an earlier one does too. A file that's been
+// removed gives up its inode, so if anything was read since the earlier names were looked up, pass
+// `recheck_earlier` to have that name looked up again.
+fn Names.add(edit self, name: cli.File, stat: io.Stat, recheck_earlier: Bool) {
+  if @get(stat) is some(earlier) and (not recheck_earlier or leads_to(earlier, stat)) {
+    fail NamedTwice { name: "{name}", earlier: "{earlier}" }
+  }
+
+  @by_device_and_inode[(stat.device, stat.inode)] = name
+}
+
+fn leads_to(name: cli.File, stat: io.Stat) -> Bool {
+  stat_now(name.path()) is some(now) and now.is_same_file(stat)
 }
 
 // What a name leads to now, which is nothing if its links form a loop or its folder has been shut.
