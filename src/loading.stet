@@ -24,7 +24,6 @@ pub data LoadError { source: Text, line: Int, problem: Problem }
 // One bad line fails the whole load, since a verdict that leaves out a check can't be trusted.
 // With `keep_going`, a bad check line is passed to `on_left_out` instead, and the ledger counts it
 // and can't meet timing.
-// The sources are read twice, so that a clock or an exception may come after its checks.
 pub fn load(
   sources: [Source],
   keep_going: Bool = false,
@@ -56,23 +55,15 @@ pub fn load(
     every source in sources { all_pass(lines_of(source), result.constraints) }
   }
 
-  (constraints, counts) = read_definitions(sources, keep_going, on_left_out)
+  // The sources are read twice, so that a clock or an exception may come after its checks.
+  Survey { constraints, counts, left_out } = survey_lines(sources, keep_going, on_left_out)
 
   // This comes before the checks, since a cut is the likely cause of any other error in them.
   if not counts.is_empty() { require_finished_lines(sources) }
 
   var ledger = Ledger(constraints)
-  for at, source in sources {
-    invariant has_checks(all_lines(sources[..at]), ledger.checks)
-    invariant ledger.left_out == bad_checks(all_lines(sources[..at]))
-
-    for index, line in source.lines() {
-      invariant has_checks(all_lines(sources[..at]) + lines_of(source)[..index], ledger.checks)
-      invariant ledger.left_out == bad_checks(all_lines(sources[..at]) + lines_of(source)[..index])
-
-      charge(edit ledger, line) catch problem { fail source.error_at(index, problem) }
-    }
-  }
+  for _ in 0..left_out { ledger.leave_out() }
+  add_checks(edit ledger, sources, keep_going)
 
   require_count(counts, ledger.totals.both.checks + ledger.waived + ledger.left_out)
   prove every count: CheckCount {
@@ -88,55 +79,80 @@ pub fn load(
 // For a caller of `load` that only wants the count of lines that were left out.
 pub fn ignore(_error: LoadError) {}
 
+type ParsedLine = blank | statement(Statement) | left_out(Malformed)
+
+// Both passes read each line by this, so they agree on which are left out.
+fn parse_line(line: [u8], keep_going: Bool) -> ParsedLine fails Problem {
+  spec words = words_of(line)
+
+  claim if succeeds {
+    match result {
+      :blank => words.is_empty()
+      :statement(statement) => spells(words, statement)
+      :left_out(_) => keep_going and is_bad_check(words)
+    }
+  }
+
+  parsed = statements.parse(line) catch malformed {
+    if keep_going and malformed.may_be_left_out() { return :left_out(malformed) }
+    fail :malformed(malformed)
+  }
+
+  if parsed is some(statement) { :statement(statement) } else { :blank }
+}
+
+// What the first pass finds, which is everything but the checks.
+data Survey { constraints: Constraints, counts: List<StatedCount>, left_out: Size }
+
 // A `checks` line, and where it is.
 data StatedCount { checks: CheckCount, source: Text, line: Int }
 
-fn read_definitions(
-  sources: [Source],
-  keep_going: Bool,
-  on_left_out: fn(LoadError),
-) -> (Constraints, List<StatedCount>) fails LoadError {
-  claim if succeeds { has_constraints(all_lines(sources), result.0) }
-  claim if succeeds { has_counts(all_lines(sources), result.1) }
+// The first pass. It stops at a line that can't be understood, unless that's left out.
+fn survey_lines(sources: [Source], keep_going: Bool, on_left_out: fn(LoadError)) -> Survey
+    fails LoadError {
+  claim if succeeds { has_constraints(all_lines(sources), result.constraints) }
+  claim if succeeds { has_counts(all_lines(sources), result.counts) }
+  claim if succeeds { result.left_out == bad_checks(all_lines(sources)) }
   claim if succeeds { are_understood(all_lines(sources), keep_going) }
 
-  var constraints = Constraints(), counts = List<StatedCount>()
+  var constraints = Constraints(), counts = List<StatedCount>(), left_out = Size(0)
   for at, source in sources {
     invariant has_constraints(all_lines(sources[..at]), constraints)
     invariant has_counts(all_lines(sources[..at]), counts)
+    invariant left_out == bad_checks(all_lines(sources[..at]))
 
     for index, line in source.lines() {
       invariant has_constraints(all_lines(sources[..at]) + lines_of(source)[..index], constraints)
       invariant has_counts(all_lines(sources[..at]) + lines_of(source)[..index], counts)
+      invariant left_out == bad_checks(all_lines(sources[..at]) + lines_of(source)[..index])
       invariant are_understood(lines_of(source)[..index], keep_going)
 
-      count = define(edit constraints, line) catch problem {
-        if not (keep_going and problem.is_bad_check()) { fail source.error_at(index, problem) }
-        on_left_out(source.error_at(index, problem))
-        continue
-      }
-
-      if count is some(checks) {
-        counts.push(StatedCount { checks, source: source.name, line: index + 1 })
+      parsed = parse_line(line, keep_going) catch problem { fail source.error_at(index, problem) }
+      match parsed {
+        :blank => {}
+        :left_out(malformed) => {
+          on_left_out(source.error_at(index, :malformed(malformed)))
+          left_out += 1
+        }
+        :statement(:count(checks)) => {
+          counts.push(StatedCount { checks, source: source.name, line: index + 1 })
+        }
+        :statement(statement) => define(edit constraints, statement) catch conflict {
+          fail source.error_at(index, :conflict(conflict))
+        }
       }
     }
   }
 
-  (constraints, counts)
+  Survey { constraints, counts, left_out }
 }
 
-// Keeps the line's clock or exception, or returns its count of checks, if it has one.
-fn define(edit constraints: Constraints, line: [u8]) -> CheckCount? fails Problem {
-  claim if succeeds { are_understood([words_of(line)], keep_going: false) }
-  claim if succeeds {
-    every count: CheckCount { (result == count) == spells(words_of(line), :count(count)) }
-  }
-
+// Keeps a statement if it's a clock or an exception.
+fn define(edit constraints: Constraints, statement: Statement) fails Conflict {
   claim if succeeds {
     every name: Text, period: Period {
       (constraints.periods.get(name) == period)
-        == ((old constraints).periods.get(name) == period
-          or spells(words_of(line), :clock(name, period)))
+        == ((old constraints).periods.get(name) == period or statement == :clock(name, period))
     }
   }
 
@@ -144,40 +160,51 @@ fn define(edit constraints: Constraints, line: [u8]) -> CheckCount? fails Proble
     every route: Route, cycles: Cycles {
       (constraints.multicycles.get(route) == cycles)
         == ((old constraints).multicycles.get(route) == cycles
-          or spells(words_of(line), :multicycle(route, cycles)))
+          or statement == :multicycle(route, cycles))
     }
   }
 
   claim if succeeds {
     every route: Route {
       constraints.false_paths.has(route)
-        == ((old constraints).false_paths.has(route) or spells(words_of(line), :false_path(route)))
+        == ((old constraints).false_paths.has(route) or statement == :false_path(route))
     }
   }
 
-  match parse(line) {
-    some(:count(count)) => return count
-    some(:clock(name, period)) => constraints.add_clock(name, period) catch e { fail :conflict(e) }
-    some(:multicycle(route, cycles)) => constraints.add_multicycle(route, cycles) catch e {
-      fail :conflict(e)
-    }
-    some(:false_path(route)) => constraints.add_false_path(route)
-    some(:check(_)) | none => {}
+  match statement {
+    :clock(name, period) => constraints.add_clock(name, period)
+    :multicycle(route, cycles) => constraints.add_multicycle(route, cycles)
+    :false_path(route) => constraints.add_false_path(route)
+    :count(_) | :check(_) => {}
   }
-
-  none
 }
 
-// Counts the line's check, if it has one. Only a run that keeps going gets here with a bad one.
-fn charge(edit ledger: Ledger, line: [u8]) fails Problem {
+// The second pass.
+fn add_checks(edit ledger: Ledger, sources: [Source], keep_going: Bool) fails LoadError {
+  proved require ledger.checks.is_empty()
+
+  claim identical(ledger.constraints, (old ledger).constraints)
+  claim ledger.left_out == old ledger.left_out
+  claim if succeeds { has_checks(all_lines(sources), ledger.checks) }
+
+  for at, source in sources {
+    invariant has_checks(all_lines(sources[..at]), ledger.checks)
+
+    for index, line in source.lines() {
+      invariant has_checks(all_lines(sources[..at]) + lines_of(source)[..index], ledger.checks)
+
+      charge(edit ledger, line, keep_going) catch problem { fail source.error_at(index, problem) }
+    }
+  }
+}
+
+// Adds the line's check to the ledger, if it has one.
+fn charge(edit ledger: Ledger, line: [u8], keep_going: Bool) fails Problem {
   spec before = (old ledger).checks
   spec has_check = is_check(words_of(line)) and not is_bad_check(words_of(line))
 
   claim identical(ledger.constraints, (old ledger).constraints)
-  claim if succeeds {
-    ledger.left_out == old ledger.left_out + Int(is_bad_check(words_of(line)))
-  }
-
+  claim ledger.left_out == old ledger.left_out
   claim if succeeds and not has_check { ledger.checks == before }
   claim if succeeds and has_check {
     ledger.checks.last() is some(check)
@@ -185,19 +212,9 @@ fn charge(edit ledger: Ledger, line: [u8]) fails Problem {
       and spells(words_of(line), :check(check))
   }
 
-  statement = parse(line) catch problem {
-    if not problem.is_bad_check() { fail problem }
-    ledger.leave_out()
-    return
-  }
-
-  if statement is some(:check(check)) {
+  if parse_line(line, keep_going) is :statement(:check(check)) {
     _ = ledger.add(check) catch e { fail :refused(e) }
   }
-}
-
-fn parse(line: [u8]) -> Statement? fails Problem {
-  statements.parse(line) catch e { fail :malformed(e) }
 }
 
 // A cut inside a check's last number can turn a failure into a pass, and leave the count right.
@@ -242,8 +259,6 @@ table Problem.message(self) -> LogLine {
   :unfinished_line                    => "this line may have been cut short, as it doesn't end in LF or CR LF"
   :wrong_count(stated, found)         => "this line's count of checks is {stated}, but the run has {found}"
 }
-
-fn Problem.is_bad_check(self) -> Bool { self is :malformed(malformed) and malformed.is_bad_check() }
 
 fn shown(multicycle: Multicycle) -> LogLine {
   system.unquoted_line(

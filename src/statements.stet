@@ -27,8 +27,9 @@ pub table Malformed | message: LogLine {
   bad_time          | "a time must be a whole number of picoseconds that fits in 64 bits"
 }
 
-// Whether this is a setup or hold line with the wrong number of words, or a bad time.
-pub fn Malformed.is_bad_check(self) -> Bool { self is :check_fields | :bad_time }
+// A run that keeps going may leave out a setup or hold line with the wrong number of words or a bad
+// time, and no other.
+pub fn Malformed.may_be_left_out(self) -> Bool { self is :check_fields | :bad_time }
 
 pub type Words = List<List<u8>>
 
