@@ -1,6 +1,6 @@
 // The ledger of one timing run: the slack of each endpoint, each clock and the whole design.
 
-part proofs/order
+part proofs/ledger, proofs/order
 
 import maps
 import ./constraints { Constraints }
@@ -79,6 +79,25 @@ pub spec fn tallies(totals: Totals, checks: [Check], constraints: Constraints) -
       == checks.filter(check => check.kind is :hold).map(check => slack_under(constraints, check))
 }
 
+// Whether the check's endpoint, its clock and the design have gained this slack, and no other has.
+pub spec fn charged(before: Ledger, after: Ledger, check: Check, slack: Int) -> Bool {
+  gained(before.totals, after.totals, check.kind, slack)
+    and gained(before.clock(check.clock), after.clock(check.clock), check.kind, slack)
+    and gained(
+      before.endpoint(check.clock, check.route.end),
+      after.endpoint(check.clock, check.route.end),
+      check.kind,
+      slack,
+    )
+    and (every clock: Text {
+      clock == check.clock or identical(after.domains.get(clock), before.domains.get(clock))
+    })
+    and every end: Text {
+      end == check.route.end
+        or identical(after.endpoint(check.clock, end), before.endpoint(check.clock, end))
+    }
+}
+
 pub data Multicycle { route: Route, cycles: Cycles }
 
 pub type Refusal =
@@ -137,29 +156,7 @@ pub fn Ledger.add(edit self, check: Check) -> ignorable Int? fails Refusal {
     identical(@totals, before.totals) and identical(@domains, before.domains)
   }
 
-  claim if succeeds and result is some(slack) { gained(before.totals, @totals, check.kind, slack) }
-  claim if succeeds and result is some(slack) {
-    gained(before.clock(check.clock), @clock(check.clock), check.kind, slack)
-  }
-
-  claim if succeeds and result is some(slack) {
-    gained(
-      before.endpoint(check.clock, check.route.end),
-      @endpoint(check.clock, check.route.end),
-      check.kind,
-      slack,
-    )
-  }
-
-  // No other clock or endpoint is charged.
-  claim every clock: Text {
-    clock == check.clock or identical(@domains.get(clock), before.domains.get(clock))
-  }
-
-  claim every end: Text {
-    end == check.route.end
-      or identical(@endpoint(check.clock, end), before.endpoint(check.clock, end))
-  }
+  claim if succeeds and result is some(slack) { charged(before, self, check, slack) }
 
   period = @constraints.periods.get(check.clock) else fail :unknown_clock
   matches = @matches_for(check)
@@ -232,60 +229,13 @@ fn Ledger.time(edit self, check: Check, matches: Matches, slack: Int) {
   claim charged(before, self, check, slack)
 
   edit domain = @domains.get_or_insert(check.clock, Domain())
-  prove @totals.both.total <= domain.totals.both.total
-  prove domain.totals.both.has_room_for(slack)
   domain.add(check.route.end, check.kind, slack)
-  spec end = check.route.end
-  spec on_clock = before.timed.filter(other => other.clock == check.clock)
-  spec on_endpoint =
-    before.timed.filter(other => other.clock == check.clock and other.route.end == end)
-  proof one_more(before.clock(check.clock), domain.totals, on_clock, check, before.constraints)
-  proof one_more(
-    before.endpoint(check.clock, end),
-    domain.endpoint(end),
-    on_endpoint,
-    check,
-    before.constraints,
-  )
   @totals.add(check.kind, slack)
-  proof one_more(before.totals, @totals, before.timed, check, before.constraints)
-  prove @totals.both.checks == before.totals.both.checks + 1
   @multicycles.add(check, matches.multicycles, is_timed: true)
   @false_paths.add(check, matches.false_paths, is_timed: true)
   @checks = proof_only(@checks + [check])
   @timed = proof_only(@timed + [check])
-}
-
-proof fn one_more(
-  before: Totals,
-  after: Totals,
-  checks: [Check],
-  check: Check,
-  constraints: Constraints,
-) {
-  require tallies(before, checks, constraints)
-  require gained(before, after, check.kind, slack_under(constraints, check))
-
-  claim tallies(after, checks + [check], constraints)
-}
-
-// Whether the check's endpoint, its clock and the design have gained this slack, and no other has.
-spec fn charged(before: Ledger, after: Ledger, check: Check, slack: Int) -> Bool {
-  gained(before.totals, after.totals, check.kind, slack)
-    and gained(before.clock(check.clock), after.clock(check.clock), check.kind, slack)
-    and gained(
-      before.endpoint(check.clock, check.route.end),
-      after.endpoint(check.clock, check.route.end),
-      check.kind,
-      slack,
-    )
-    and (every clock: Text {
-      clock == check.clock or identical(after.domains.get(clock), before.domains.get(clock))
-    })
-    and every end: Text {
-      end == check.route.end
-        or identical(after.endpoint(check.clock, end), before.endpoint(check.clock, end))
-    }
+  proof totals_stay_tallied(before, @totals, domain, check)
 }
 
 // The count that the narrowest of a path's multicycles share, or none if no multicycle matches it.
@@ -320,10 +270,6 @@ fn agreed_cycles(constraints: Constraints, found: Found, route: ProofOnly<Route>
 // A run with no timed checks has shown nothing, so it doesn't meet timing. Nor does one that left
 // a line out, since that check may fail.
 pub fn Ledger.meets_timing(self) -> Bool {
-  claim result
-    == (@left_out == 0
-      and @totals.both.slacks.size > 0
-      and every slack in @totals.both.slacks { slack >= 0 })
   claim result
     == (@left_out == 0
       and @timed.size > 0
