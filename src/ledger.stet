@@ -6,7 +6,7 @@ import maps
 import ./constraints { Constraints }
 import ./domain { Domain }
 import ./matcher { Found, covers }
-import ./reach { Reach }
+import ./reach { Decisions, Reach }
 import ./timing { Check, Cycles, Route }
 import ./totals { Tally, Totals, gained }
 
@@ -19,6 +19,7 @@ pub type Ledger {
   pub readonly left_out: Size,              // how many check lines couldn't be understood
   multicycles: Reach,
   false_paths: Reach,
+  decisions: Decisions,
   pub readonly checks: ProofOnly<List<Check>>,  // every check that was added
   pub readonly timed: ProofOnly<List<Check>>,   // those that weren't waived
 }
@@ -42,11 +43,11 @@ pub type Ledger {
     )
   }
 
-  // Each exception's reach is counted over all the checks.
+  // Matches are counted over all the checks, and decisions over the timed ones.
   claim @multicycles.matcher.exceptions == @constraints.multicycles.keys()
-  claim @multicycles.checks == @checks and @multicycles.timed == @timed
   claim @false_paths.matcher.exceptions == @constraints.false_paths.keys()
-  claim @false_paths.checks == @checks
+  claim @multicycles.checks == @checks and @false_paths.checks == @checks
+  claim @decisions.multicycles == @constraints.multicycles.keys() and @decisions.timed == @timed
 
   // Only a defined clock has checks, and no timed check's multicycles disagree.
   claim every check in @timed { not @constraints.disagree_on(check.route) }
@@ -110,7 +111,9 @@ pub fn Ledger.new(take constraints: Constraints) -> Ledger {
   claim result.checks.is_empty() and result.left_out == 0
   claim result.domains.is_empty() and result.totals.both.checks == 0
 
-  multicycles = Reach(constraints.multicycles.keys())
+  patterns = constraints.multicycles.keys()
+  decisions = Decisions(patterns)
+  multicycles = Reach(patterns)
   false_paths = Reach(constraints.false_paths.keys())
   Ledger {
     constraints,
@@ -120,6 +123,7 @@ pub fn Ledger.new(take constraints: Constraints) -> Ledger {
     left_out: 0,
     multicycles,
     false_paths,
+    decisions,
     checks: proof_only([]),
     timed: proof_only([]),
   }
@@ -211,8 +215,8 @@ fn Ledger.waive(edit self, check: Check, matches: Matches) {
   claim @checks == old @checks + [check] and identical(@constraints, old @constraints)
   claim identical(@totals, old @totals) and identical(@domains, old @domains)
 
-  @multicycles.add(check, matches.multicycles, is_timed: false)
-  @false_paths.add(check, matches.false_paths, is_timed: false)
+  @multicycles.add(check, matches.multicycles)
+  @false_paths.add(check, matches.false_paths)
   @waived += 1
   @checks = proof_only(@checks + [check])
 }
@@ -231,8 +235,9 @@ fn Ledger.time(edit self, check: Check, matches: Matches, slack: Int) {
   edit domain = @domains.get_or_insert(check.clock, Domain())
   domain.add(check.route.end, check.kind, slack)
   @totals.add(check.kind, slack)
-  @multicycles.add(check, matches.multicycles, is_timed: true)
-  @false_paths.add(check, matches.false_paths, is_timed: true)
+  @multicycles.add(check, matches.multicycles)
+  @false_paths.add(check, matches.false_paths)
+  @decisions.add(check, matches.multicycles)
   @checks = proof_only(@checks + [check])
   @timed = proof_only(@timed + [check])
   proof totals_stay_tallied(before, @totals, domain, check)
@@ -283,7 +288,7 @@ pub fn Ledger.decided_by(self, multicycle: Route) -> Size {
   claim result == @timed.count(check => @constraints.decides(multicycle, check.route))
 
   at = @constraints.multicycles.position(multicycle) else return 0
-  @multicycles.decided[at]
+  @decisions.decided[at]
 }
 
 // How many checks this false path has matched, even if another has too.
