@@ -1,6 +1,6 @@
 // The clocks and exceptions of a design, and the rules for which exceptions apply to a path.
 
-import ./matcher { covers, is_narrowest, some_match_is_narrowest }
+import ./matcher { Found, covers, is_narrowest, some_match_is_narrowest }
 import ./timing { Cycles, Period, Route }
 
 pub type Constraints {
@@ -51,6 +51,35 @@ pub proof fn moves_by_the_agreed_count(constraints: Constraints, route: Route) {
     == every exception, _ in constraints.multicycles { not covers(exception, route) }
 
   some_match_is_narrowest(constraints.multicycles.keys(), route)
+}
+
+pub data Multicycle { route: Route, cycles: Cycles }
+
+// Two of the multicycles that decide a path, whose counts differ.
+pub data Disagreement { one: Multicycle, other: Multicycle }
+
+// The count that the narrowest of a path's multicycles share, or none if no multicycle matches it.
+pub fn Constraints.agreed_cycles(self, found: Found, route: ProofOnly<Route>) -> Cycles?
+    fails Disagreement {
+  proved require found.is_for(@multicycles.keys(), route)
+
+  claim if @disagree_on(route) { fails } else { succeeds and result == @cycles_for(route) }
+
+  positions = found.narrowest
+  prove every at in positions {
+    at < @multicycles.size and @decides(@multicycles.key_at(at), route)
+  }
+
+  cycles = @multicycles.value_at(try positions.first())
+  if positions.all(at => @multicycles.value_at(at) == cycles) { return cycles }
+
+  // They're sorted so that the same two are named whatever order they were defined in.
+  rivals = positions
+    .map(at => Multicycle { route: @multicycles.key_at(at), cycles: @multicycles.value_at(at) })
+    .sorted_by(rival => rival.route)
+  other =
+    rivals.first_where(rival => rival.cycles != rivals[0].cycles) else panic("two counts differ")
+  fail Disagreement { one: rivals[0], other }
 }
 
 // A definition may be repeated, but not changed: which one was meant decides what passes.

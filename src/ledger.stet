@@ -3,11 +3,11 @@
 part proofs/ledger, proofs/order
 
 import maps
-import ./constraints { Constraints }
+import ./constraints { Constraints, Multicycle }
 import ./domain { Domain }
 import ./matcher { Found, covers }
 import ./reach { Decisions, Reach }
-import ./timing { Check, Cycles, Route }
+import ./timing { Check, Route }
 import ./totals { Tally, Totals, gained }
 
 // The constraints are fixed from the start, so no exception can come too late for its checks.
@@ -99,8 +99,6 @@ pub spec fn charged(before: Ledger, after: Ledger, check: Check, slack: Int) -> 
     }
 }
 
-pub data Multicycle { route: Route, cycles: Cycles }
-
 pub type Refusal =
   | unknown_clock
   | disagreement(one: Multicycle, other: Multicycle)  // two of the check's narrowest multicycles
@@ -169,7 +167,10 @@ pub fn Ledger.add(edit self, check: Check) -> ignorable Int? fails Refusal {
     return none
   }
 
-  agreed = agreed_cycles(@constraints, matches.multicycles, proof_only(check.route))
+  agreed = @constraints.agreed_cycles(matches.multicycles, proof_only(check.route)) catch e {
+    fail :disagreement(e.one, e.other)
+  }
+
   slack = Int.of(check.slack(period, agreed)) else fail :too_large
 
   // No total is further from zero than the design's, so the others have room too.
@@ -241,35 +242,6 @@ fn Ledger.time(edit self, check: Check, matches: Matches, slack: Int) {
   @checks = proof_only(@checks + [check])
   @timed = proof_only(@timed + [check])
   proof totals_stay_tallied(before, @totals, domain, check)
-}
-
-// The count that the narrowest of a path's multicycles share, or none if no multicycle matches it.
-fn agreed_cycles(constraints: Constraints, found: Found, route: ProofOnly<Route>) -> Cycles?
-    fails Refusal {
-  proved require found.is_for(constraints.multicycles.keys(), route)
-
-  claim if constraints.disagree_on(route) {
-    fails :disagreement(_, _)
-  } else {
-    succeeds and result == constraints.cycles_for(route)
-  }
-
-  multicycles = constraints.multicycles
-  positions = found.narrowest
-  prove every at in positions {
-    at < multicycles.size and constraints.decides(multicycles.key_at(at), route)
-  }
-
-  cycles = multicycles.value_at(try positions.first())
-  if positions.all(at => multicycles.value_at(at) == cycles) { return cycles }
-
-  // They're sorted so that the same two are named whatever order they were defined in.
-  rivals = positions
-    .map(at => Multicycle { route: multicycles.key_at(at), cycles: multicycles.value_at(at) })
-    .sorted_by(rival => rival.route)
-  other =
-    rivals.first_where(rival => rival.cycles != rivals[0].cycles) else panic("two counts differ")
-  fail :disagreement(rivals[0], other)
 }
 
 // A run with no timed checks has shown nothing, so it doesn't meet timing. Nor does one that left

@@ -1,4 +1,4 @@
-import ./timing { Kind }
+import ./timing { Cycles, Kind }
 
 fn check_of(kind: Kind, clock: Str, start: Str, end: Str, arrival: Int, required: Int) -> Check {
   Check { kind, clock, route: Route { start, end }, arrival, required }

@@ -3,8 +3,8 @@
 part proofs/loading
 
 import system
-import ./constraints { Conflict, Constraints }
-import ./ledger { Ledger, Multicycle, Refusal, slack_under }
+import ./constraints { Conflict, Constraints, Multicycle }
+import ./ledger { Ledger, Refusal, slack_under }
 import ./statements { CheckCount, Malformed, Statement, Words, is_bad_check, spells, words_of }
 import ./timing { Check, Cycles, Period, Route }
 
