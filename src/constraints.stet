@@ -1,12 +1,12 @@
 // The clocks and exceptions of a design, and the rules for which exceptions apply to a path.
 
 import ./matcher { Found, covers, is_narrowest, some_match_is_narrowest }
-import ./timing { Cycles, Period, Route }
+import ./timing { Cycles, Patterns, Period, Route }
 
 pub type Constraints {
   pub readonly periods: Map<Text, Period>,
-  pub readonly multicycles: Map<Route, Cycles>,
-  pub readonly false_paths: Set<Route>,
+  pub readonly multicycles: Map<Patterns, Cycles>,
+  pub readonly false_paths: Set<Patterns>,
 }
 
 pub spec fn Constraints.waives(self, route: Route) -> Bool {
@@ -16,7 +16,7 @@ pub spec fn Constraints.waives(self, route: Route) -> Bool {
 }
 
 // Whether this is one of the narrowest multicycles that match the path.
-pub spec fn Constraints.decides(self, exception: Route, route: Route) -> Bool {
+pub spec fn Constraints.decides(self, exception: Patterns, route: Route) -> Bool {
   @multicycles.has(exception) and is_narrowest(@multicycles.keys(), exception, route)
 }
 
@@ -53,7 +53,7 @@ pub proof fn moves_by_the_agreed_count(constraints: Constraints, route: Route) {
   some_match_is_narrowest(constraints.multicycles.keys(), route)
 }
 
-pub data Multicycle { route: Route, cycles: Cycles }
+pub data Multicycle { patterns: Patterns, cycles: Cycles }
 
 // Two of the multicycles that decide a path, whose counts differ.
 pub data Disagreement { one: Multicycle, other: Multicycle }
@@ -75,8 +75,8 @@ pub fn Constraints.agreed_cycles(self, found: Found, route: ProofOnly<Route>) ->
 
   // They're sorted so that the same two are named whatever order they were defined in.
   rivals = positions
-    .map(at => Multicycle { route: @multicycles.key_at(at), cycles: @multicycles.value_at(at) })
-    .sorted_by(rival => rival.route)
+    .map(at => Multicycle { patterns: @multicycles.key_at(at), cycles: @multicycles.value_at(at) })
+    .sorted_by(rival => rival.patterns)
   other =
     rivals.first_where(rival => rival.cycles != rivals[0].cycles) else panic("two counts differ")
   fail Disagreement { one: rivals[0], other }
@@ -102,28 +102,28 @@ pub fn Constraints.add_clock(edit self, name: Text, period: Period) {
   @periods[name] = period
 }
 
-pub fn Constraints.add_multicycle(edit self, route: Route, cycles: Cycles) {
-  claim fails == ((old @multicycles).get(route) is some(earlier) and earlier != cycles)
-  claim if succeeds { @multicycles.get(route) == cycles } else { identical(self, old self) }
-  claim every other: Route {
-    other == route or @multicycles.get(other) == (old @multicycles).get(other)
+pub fn Constraints.add_multicycle(edit self, patterns: Patterns, cycles: Cycles) {
+  claim fails == ((old @multicycles).get(patterns) is some(earlier) and earlier != cycles)
+  claim if succeeds { @multicycles.get(patterns) == cycles } else { identical(self, old self) }
+  claim every other: Patterns {
+    other == patterns or @multicycles.get(other) == (old @multicycles).get(other)
   }
 
   claim identical(@periods, old @periods) and identical(@false_paths, old @false_paths)
 
-  if @multicycles.get(route) is some(earlier) and earlier != cycles {
+  if @multicycles.get(patterns) is some(earlier) and earlier != cycles {
     fail Conflict.cycles(earlier)
   }
 
-  @multicycles[route] = cycles
+  @multicycles[patterns] = cycles
 }
 
-pub fn Constraints.add_false_path(edit self, route: Route) {
-  claim every other: Route {
-    @false_paths.has(other) == (other == route or (old @false_paths).has(other))
+pub fn Constraints.add_false_path(edit self, patterns: Patterns) {
+  claim every other: Patterns {
+    @false_paths.has(other) == (other == patterns or (old @false_paths).has(other))
   }
 
   claim identical(@periods, old @periods) and identical(@multicycles, old @multicycles)
 
-  @false_paths.add(route)
+  @false_paths.add(patterns)
 }

@@ -9,10 +9,10 @@ test "a clock may be repeated, but not given another period" {
 
 test "an exception may be repeated, but not given another count" {
   var constraints = Constraints()
-  route = Route { start: "a", end: "b" }
-  constraints.add_multicycle(route, 2)
-  constraints.add_multicycle(route, 2)
-  constraints.add_multicycle(Route { start: "b", end: "a" }, 5)
-  expect constraints.add_multicycle(route, 3) fails :cycles(2)
-  expect constraints.multicycles.get(route) == 2 and constraints.multicycles.size == 2
+  patterns = Patterns { start: "a", end: "b" }
+  constraints.add_multicycle(patterns, 2)
+  constraints.add_multicycle(patterns, 2)
+  constraints.add_multicycle(Patterns { start: "b", end: "a" }, 5)
+  expect constraints.add_multicycle(patterns, 3) fails :cycles(2)
+  expect constraints.multicycles.get(patterns) == 2 and constraints.multicycles.size == 2
 }

@@ -7,7 +7,7 @@ import ./constraints { Constraints, Multicycle }
 import ./domain { Domain }
 import ./matcher { Found, covers }
 import ./reach { Decisions, Reach }
-import ./timing { Check, Route }
+import ./timing { Check, Patterns, Route }
 import ./totals { Tally, Totals, gained }
 
 // The constraints are fixed from the start, so no exception can come too late for its checks.
@@ -256,7 +256,7 @@ pub fn Ledger.meets_timing(self) -> Bool {
 }
 
 // How many timed checks this multicycle has decided, alone or with others of the same count.
-pub fn Ledger.decided_by(self, multicycle: Route) -> Size {
+pub fn Ledger.decided_by(self, multicycle: Patterns) -> Size {
   claim result == @timed.count(check => @constraints.decides(multicycle, check.route))
 
   at = @constraints.multicycles.position(multicycle) else return 0
@@ -264,7 +264,7 @@ pub fn Ledger.decided_by(self, multicycle: Route) -> Size {
 }
 
 // How many checks this false path has matched, even if another has too.
-pub fn Ledger.waived_by(self, false_path: Route) -> Size {
+pub fn Ledger.waived_by(self, false_path: Patterns) -> Size {
   claim result
     == if @constraints.false_paths.has(false_path) {
       @checks.count(check => covers(false_path, check.route))
@@ -277,27 +277,29 @@ pub fn Ledger.waived_by(self, false_path: Route) -> Size {
 }
 
 pub spec fn every_exception_matches(ledger: Ledger) -> Bool {
-  (every route, _ in ledger.constraints.multicycles { ledger.has_match(route) })
-    and every route in ledger.constraints.false_paths { ledger.has_match(route) }
+  (every exception, _ in ledger.constraints.multicycles { ledger.has_match(exception) })
+    and every exception in ledger.constraints.false_paths { ledger.has_match(exception) }
 }
 
 // Whether this exception matches a check, whether that's timed or waived.
-pub spec fn Ledger.has_match(self, exception: Route) -> Bool {
+pub spec fn Ledger.has_match(self, exception: Patterns) -> Bool {
   @checks.any(check => covers(exception, check.route))
 }
 
-pub data Unused { multicycles: List<Route>, false_paths: List<Route> }
+pub data Unused { multicycles: List<Patterns>, false_paths: List<Patterns> }
 
 pub fn Unused.is_empty(self) -> Bool { @multicycles.is_empty() and @false_paths.is_empty() }
 
 // The exceptions that no check has matched, which may be misspelled.
 pub fn Ledger.unused_exceptions(self) -> Unused {
-  claim every route: Route {
-    result.multicycles.has(route) == (@constraints.multicycles.has(route) and not @has_match(route))
+  claim every exception: Patterns {
+    result.multicycles.has(exception)
+      == (@constraints.multicycles.has(exception) and not @has_match(exception))
   }
 
-  claim every route: Route {
-    result.false_paths.has(route) == (@constraints.false_paths.has(route) and not @has_match(route))
+  claim every exception: Patterns {
+    result.false_paths.has(exception)
+      == (@constraints.false_paths.has(exception) and not @has_match(exception))
   }
 
   claim result.is_empty() == every_exception_matches(self)

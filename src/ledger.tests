@@ -9,7 +9,7 @@ fn empty_ledger() -> Ledger {
   var constraints = Constraints()
   constraints.add_clock("core", 1000)
   constraints.add_clock("io", 4000)
-  constraints.add_multicycle(Route { start: "a", end: "z" }, 2)
+  constraints.add_multicycle(Patterns { start: "a", end: "z" }, 2)
   Ledger(constraints)
 }
 
@@ -56,7 +56,7 @@ test "a check that can't be counted is refused" {
 test "an exception is unused until a check matches it" {
   var ledger = empty_ledger()
   ledger.add(check_of(:setup, "core", "a", "y", 0, 0))
-  expect ledger.unused_exceptions().multicycles == [Route { start: "a", end: "z" }]
+  expect ledger.unused_exceptions().multicycles == [Patterns { start: "a", end: "z" }]
   ledger.add(check_of(:hold, "core", "a", "z", 0, 0))
   expect ledger.unused_exceptions().is_empty()
 }
@@ -66,10 +66,10 @@ fn ledger_with(multicycles: [(Str, Str, Cycles)], false_paths: [(Str, Str)] = []
   var constraints = Constraints()
   constraints.add_clock("c", 100)
   for (start, end, cycles) in multicycles {
-    constraints.add_multicycle(Route { start, end }, cycles)
+    constraints.add_multicycle(Patterns { start, end }, cycles)
   }
 
-  for (start, end) in false_paths { constraints.add_false_path(Route { start, end }) }
+  for (start, end) in false_paths { constraints.add_false_path(Patterns { start, end }) }
   Ledger(constraints)
 }
 
@@ -95,7 +95,7 @@ test "multicycles that disagree refuse only a check that both decide" {
 test "a multicycle is matched even by a check that it doesn't decide" {
   var ledger = ledger_with([("*", "*", 2), ("a*", "q", 3), ("b*", "q", 3)])
   ledger.add(check_of(:setup, "c", "a", "q", 0, 0))
-  expect ledger.unused_exceptions().multicycles == [Route { start: "b*", end: "q" }]
+  expect ledger.unused_exceptions().multicycles == [Patterns { start: "b*", end: "q" }]
 }
 
 test "a false path waives a check once, whatever else matches it" {
@@ -113,5 +113,5 @@ test "a waived check needs its clock, and doesn't meet timing by itself" {
   expect ledger.waived == 1 and not ledger.meets_timing()
   ledger.add(check_of(:setup, "c", "b", "q", 0, 0))
   expect ledger.meets_timing()
-  expect ledger.unused_exceptions().false_paths == [Route { start: "x", end: "q" }]
+  expect ledger.unused_exceptions().false_paths == [Patterns { start: "x", end: "q" }]
 }

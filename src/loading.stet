@@ -6,7 +6,7 @@ import system
 import ./constraints { Conflict, Constraints, Multicycle }
 import ./ledger { Ledger, Refusal, slack_under }
 import ./statements { CheckCount, Malformed, Statement, Words, is_bad_check, spells, words_of }
-import ./timing { Check, Cycles, Period, Route }
+import ./timing { Check, Cycles, Patterns, Period }
 
 const byte_order_mark: [u8] = [0xef, 0xbb, 0xbf]
 
@@ -157,24 +157,24 @@ fn define(edit constraints: Constraints, statement: Statement) fails Conflict {
   }
 
   claim if succeeds {
-    every route: Route, cycles: Cycles {
-      (constraints.multicycles.get(route) == cycles)
-        == ((old constraints).multicycles.get(route) == cycles
-          or statement == :multicycle(route, cycles))
+    every patterns: Patterns, cycles: Cycles {
+      (constraints.multicycles.get(patterns) == cycles)
+        == ((old constraints).multicycles.get(patterns) == cycles
+          or statement == :multicycle(patterns, cycles))
     }
   }
 
   claim if succeeds {
-    every route: Route {
-      constraints.false_paths.has(route)
-        == ((old constraints).false_paths.has(route) or statement == :false_path(route))
+    every patterns: Patterns {
+      constraints.false_paths.has(patterns)
+        == ((old constraints).false_paths.has(patterns) or statement == :false_path(patterns))
     }
   }
 
   match statement {
     :clock(name, period) => constraints.add_clock(name, period)
-    :multicycle(route, cycles) => constraints.add_multicycle(route, cycles)
-    :false_path(route) => constraints.add_false_path(route)
+    :multicycle(patterns, cycles) => constraints.add_multicycle(patterns, cycles)
+    :false_path(patterns) => constraints.add_false_path(patterns)
     :count(_) | :check(_) => {}
   }
 }
@@ -262,7 +262,7 @@ table Problem.message(self) -> LogLine {
 
 fn shown(multicycle: Multicycle) -> LogLine {
   system.unquoted_line(
-    "multicycle {multicycle.route.start} {multicycle.route.end} {multicycle.cycles}"
+    "multicycle {multicycle.patterns.start} {multicycle.patterns.end} {multicycle.cycles}"
   )
 }
 
@@ -308,12 +308,13 @@ pub spec fn has_constraints(lines: [Words], constraints: Constraints) -> Bool {
     (constraints.periods.get(name) == period)
       == any words in lines { spells(words, :clock(name, period)) }
   })
-    and (every route: Route, cycles: Cycles {
-      (constraints.multicycles.get(route) == cycles)
-        == any words in lines { spells(words, :multicycle(route, cycles)) }
+    and (every patterns: Patterns, cycles: Cycles {
+      (constraints.multicycles.get(patterns) == cycles)
+        == any words in lines { spells(words, :multicycle(patterns, cycles)) }
     })
-    and every route: Route {
-      constraints.false_paths.has(route) == any words in lines { spells(words, :false_path(route)) }
+    and every patterns: Patterns {
+      constraints.false_paths.has(patterns)
+        == any words in lines { spells(words, :false_path(patterns)) }
     }
 }
 

@@ -1,59 +1,58 @@
-// Finds the exceptions that match a path, and the narrowest of them. An exception is given by its
-// start and end patterns, as a Route.
+// Finds the exceptions that match a path, and the narrowest of them.
 
 part proofs/matcher
 
 import bitset { BitSet }
 import ./pattern { Pattern, matches, matching_is_transitive, plain_pattern_matches_only_itself }
 import ./signature { Signature, keeps_every_match }
-import ./timing { Route }
+import ./timing { Patterns, Route }
 
-// Whether this exception matches this path. If the path is another exception's, that one is within
-// it.
-pub spec fn covers(exception: Route, route: Route) -> Bool {
+// Whether this exception matches this path.
+pub spec fn covers(exception: Patterns, route: Route) -> Bool {
   opaque
 
   matches(exception.start, route.start) and matches(exception.end, route.end)
 }
 
-pub spec fn is_narrower(one: Route, other: Route) -> Bool {
+// Here and in `wider_than`, each exception's patterns are read as the plain names of a path.
+pub spec fn is_narrower(one: Patterns, other: Patterns) -> Bool {
   covers(other, one) and not covers(one, other)
 }
 
 // Whether this exception matches the path, and none of these that's narrower does.
-pub spec fn is_narrowest(exceptions: [Route], exception: Route, route: Route) -> Bool {
+pub spec fn is_narrowest(exceptions: [Patterns], exception: Patterns, route: Route) -> Bool {
   covers(exception, route)
     and not any other in exceptions { covers(other, route) and is_narrower(other, exception) }
 }
 
 // Dropping the wider exceptions never drops them all.
-pub proof fn some_match_is_narrowest(exceptions: [Route], route: Route) {
+pub proof fn some_match_is_narrowest(exceptions: [Patterns], route: Route) {
   claim (any exception in exceptions { covers(exception, route) })
     == any exception in exceptions { is_narrowest(exceptions, exception, route) }
 
   prove if a_narrowest(exceptions, route) is some(best) { is_narrowest(exceptions, best, route) }
 }
 
-pub fn has_star(exception: Route) -> Bool { exception.start.has('*') or exception.end.has('*') }
+pub fn has_star(exception: Patterns) -> Bool { exception.start.has('*') or exception.end.has('*') }
 
 // An exception that has a star, and its position among all the exceptions.
 type Starred {
   position: Size,
-  route: Route,
+  patterns: Patterns,
   start: Pattern,
   end: Pattern,
   start_signature: Signature,
   end_signature: Signature,
 }
-  claim @start.text == @route.start and @start_signature.is_of(@route.start)
-  claim @end.text == @route.end and @end_signature.is_of(@route.end)
+  claim @start.text == @patterns.start and @start_signature.is_of(@patterns.start)
+  claim @end.text == @patterns.end and @end_signature.is_of(@patterns.end)
 
-fn Starred.new(position: Size, exception: Route) -> Starred {
-  claim result.position == position and result.route == exception
+fn Starred.new(position: Size, exception: Patterns) -> Starred {
+  claim result.position == position and result.patterns == exception
 
   Starred {
     position,
-    route: exception,
+    patterns: exception,
     start: Pattern(exception.start),
     end: Pattern(exception.end),
     start_signature: Signature.of(exception.start),
@@ -62,47 +61,49 @@ fn Starred.new(position: Size, exception: Route) -> Starred {
 }
 
 fn Starred.accepts(self, route: Route) -> Bool {
-  claim result == covers(@route, route)
+  claim result == covers(@patterns, route)
 
   @start.accepts(route.start) and @end.accepts(route.end)
 }
 
 // Whether these are just the exceptions that have no star, with their positions.
-spec fn has_plain(plain: Map<Route, Size>, exceptions: [Route]) -> Bool {
-  (every route, at in plain {
-    at < exceptions.size and exceptions[at] == route and not has_star(route)
-  }) and every at, route in exceptions { has_star(route) or plain.get(route) == at }
+spec fn has_plain(plain: Map<Patterns, Size>, exceptions: [Patterns]) -> Bool {
+  (every exception, at in plain {
+    at < exceptions.size and exceptions[at] == exception and not has_star(exception)
+  }) and every at, exception in exceptions { has_star(exception) or plain.get(exception) == at }
 }
 
 // Whether these are just the exceptions that have a star, each once.
-spec fn has_starred(starred: [Starred], exceptions: [Route]) -> Bool {
+spec fn has_starred(starred: [Starred], exceptions: [Patterns]) -> Bool {
   starred.all_distinct(one => one.position)
     and (every one in starred {
       one.position < exceptions.size
-        and exceptions[one.position] == one.route
-        and has_star(one.route)
+        and exceptions[one.position] == one.patterns
+        and has_star(one.patterns)
     })
-    and every at, route in exceptions {
-      not has_star(route) or any one in starred { one.position == at }
+    and every at, exception in exceptions {
+      not has_star(exception) or any one in starred { one.position == at }
     }
 }
 
 pub type Matcher {
-  pub readonly exceptions: ProofOnly<List<Route>>,
-  plain: Map<Route, Size>,  // the positions of those with no star, which a lookup finds
+  pub readonly exceptions: ProofOnly<List<Patterns>>,
+  plain: Map<Patterns, Size>,  // the positions of those with no star, which a lookup finds
   starred: List<Starred>,
   wider: List<BitSet>,  // for each in `starred`, the others there that it's narrower than
 }
   claim has_plain(@plain, @exceptions) and has_starred(@starred, @exceptions)
   claim @wider.size == @starred.size and every i, one in @starred {
-    every j, other in @starred { @wider[i].has(j) == is_narrower(one.route, other.route) }
+    every j, other in @starred {
+      @wider[i].has(j) == is_narrower(one.patterns, other.patterns)
+    }
   }
 
 // Positions in a Matcher's exceptions.
 pub data Found { all: List<Size>, narrowest: List<Size> }
 
 // Whether these positions are just those of the exceptions that match this path, each once.
-pub spec fn Found.is_for(self, exceptions: [Route], route: Route) -> Bool {
+pub spec fn Found.is_for(self, exceptions: [Patterns], route: Route) -> Bool {
   opaque
 
   @all.all_distinct(at => at)
@@ -115,13 +116,13 @@ pub spec fn Found.is_for(self, exceptions: [Route], route: Route) -> Bool {
     }
 }
 
-pub fn Matcher.new(take exceptions: List<Route>) -> Matcher {
+pub fn Matcher.new(take exceptions: List<Patterns>) -> Matcher {
   proved require exceptions.all_distinct(exception => exception)
 
   claim result.exceptions == old exceptions
 
   spec given = exceptions
-  var plain = Map<Route, Size>(), starred = List<Starred>()
+  var plain = Map<Patterns, Size>(), starred = List<Starred>()
   for position, exception in take exceptions {
     invariant has_plain(plain, given[..position])
     invariant has_starred(starred, given[..position])
@@ -138,30 +139,28 @@ pub fn Matcher.new(take exceptions: List<Route>) -> Matcher {
 }
 
 fn wider_than(one: Starred, starred: [Starred]) -> BitSet {
-  claim every at, other in starred { result.has(at) == is_narrower(one.route, other.route) }
+  claim every at, other in starred { result.has(at) == is_narrower(one.patterns, other.patterns) }
 
-  BitSet.of(accepting(starred, one.route).filter(at => not one.accepts(starred[at].route)))
+  BitSet.of(accepting(starred, one.patterns).filter(at => not one.accepts(starred[at].patterns)))
 }
 
 // The indexes of those that match this path.
 fn accepting(starred: [Starred], route: Route) -> List<Size> {
   claim result.all_distinct(at => at) and every at in result { at < starred.size }
-  claim every at, exception in starred { result.has(at) == covers(exception.route, route) }
+  claim every at, one in starred { result.has(at) == covers(one.patterns, route) }
 
   start_signature = Signature.of(route.start)
   end_signature = Signature.of(route.end)
   var indexes = List<Size>()
-  for at, exception in starred {
+  for at, one in starred {
     invariant indexes.all_distinct(index => index) and every index in indexes { index < at }
-    invariant every i in 0..at { indexes.has(i) == covers(starred[i].route, route) }
+    invariant every i in 0..at { indexes.has(i) == covers(starred[i].patterns, route) }
 
-    proof keeps_every_match(
-      exception.route.start, route.start, exception.start_signature, start_signature,
-    )
-    proof keeps_every_match(exception.route.end, route.end, exception.end_signature, end_signature)
-    may_match = exception.start_signature.is_part_of(start_signature)
-      and exception.end_signature.is_part_of(end_signature)
-    if may_match and exception.accepts(route) { indexes.push(at) }
+    proof keeps_every_match(one.patterns.start, route.start, one.start_signature, start_signature)
+    proof keeps_every_match(one.patterns.end, route.end, one.end_signature, end_signature)
+    may_match = one.start_signature.is_part_of(start_signature)
+      and one.end_signature.is_part_of(end_signature)
+    if may_match and one.accepts(route) { indexes.push(at) }
   }
 
   indexes
@@ -205,14 +204,18 @@ fn Matcher.search(self, route: Route) -> Found {
   var dropped = BitSet()
   for done, hit in hits {
     invariant every at, other in @starred {
-      dropped.has(at) == any i in 0..done { is_narrower(@starred[hits[i]].route, other.route) }
+      dropped.has(at)
+        == any i in 0..done { is_narrower(@starred[hits[i]].patterns, other.patterns) }
     }
 
     dropped.add_all(@wider[hit])
   }
 
   kept = hits.filter(at => not dropped.has(at))
-  prove every at, one in @starred { kept.has(at) == is_narrowest(@exceptions, one.route, route) }
+  prove every at, one in @starred {
+    kept.has(at) == is_narrowest(@exceptions, one.patterns, route)
+  }
+
   Found { all, narrowest: @positions(kept) }
 }
 

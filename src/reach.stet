@@ -2,7 +2,7 @@
 // that it has decided.
 
 import ./matcher { Found, Matcher, covers, is_narrowest }
-import ./timing { Check, Route }
+import ./timing { Check, Patterns }
 
 // How many checks each exception of one kind has matched, in the order of the matcher's exceptions.
 pub type Reach {
@@ -14,7 +14,7 @@ pub type Reach {
     @matched[at] == @checks.count(check => covers(exception, check.route))
   }
 
-pub fn Reach.new(take exceptions: List<Route>) -> Reach {
+pub fn Reach.new(take exceptions: List<Patterns>) -> Reach {
   proved require exceptions.all_distinct(exception => exception)
 
   claim result.matcher.exceptions == old exceptions and result.checks.is_empty()
@@ -33,25 +33,25 @@ pub fn Reach.add(edit self, check: Check, found: Found) {
 }
 
 // Those of its exceptions that no check has matched. The caller has them, so no copy is kept here.
-pub fn Reach.unmatched(self, exceptions: [Route]) -> List<Route> {
+pub fn Reach.unmatched(self, exceptions: [Patterns]) -> List<Patterns> {
   proved require exceptions == @matcher.exceptions
 
-  claim every exception: Route {
+  claim every exception: Patterns {
     result.has(exception)
       == (exceptions.has(exception) and not @checks.any(check => covers(exception, check.route)))
   }
 
-  var routes = List<Route>()
+  var unmatched = List<Patterns>()
   for at, exception in exceptions {
-    if @matched[at] == 0 { routes.push(exception) }
+    if @matched[at] == 0 { unmatched.push(exception) }
   }
 
-  routes
+  unmatched
 }
 
 // How many timed checks each multicycle has decided, in the order of `multicycles`.
 pub type Decisions {
-  pub readonly multicycles: ProofOnly<List<Route>>,
+  pub readonly multicycles: ProofOnly<List<Patterns>>,
   pub readonly decided: List<Size>,
   pub readonly timed: ProofOnly<List<Check>>,
 }
@@ -59,7 +59,7 @@ pub type Decisions {
     @decided[at] == @timed.count(check => is_narrowest(@multicycles, multicycle, check.route))
   }
 
-pub fn Decisions.new(multicycles: [Route]) -> Decisions {
+pub fn Decisions.new(multicycles: [Patterns]) -> Decisions {
   claim result.multicycles == multicycles and result.timed.is_empty()
 
   Decisions {

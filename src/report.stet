@@ -6,7 +6,7 @@ import ./layout
 import ./ledger { Ledger }
 import ./matcher { has_star }
 import ./ranking { Violator }
-import ./timing { Route }
+import ./timing { Patterns }
 import ./totals { Tally, Totals }
 
 // Whether these cells read as this tally's numbers.
@@ -54,31 +54,31 @@ spec fn lists_clocks(rows: [List<Text>], ledger: Ledger) -> Bool {
     }
 }
 
-spec fn shows_multicycle(row: [Text], route: Route, ledger: Ledger) -> Bool {
+spec fn shows_multicycle(row: [Text], exception: Patterns, ledger: Ledger) -> Bool {
   row.size == 5
     and row[0] == "multicycle"
-    and row[1] == route.start
-    and row[2] == route.end
-    and ledger.constraints.multicycles.get(route) is some(cycles)
+    and row[1] == exception.start
+    and row[2] == exception.end
+    and ledger.constraints.multicycles.get(exception) is some(cycles)
     and parsed_int(row[3]) == cycles
-    and parsed_int(row[4]) == ledger.decided_by(route)
+    and parsed_int(row[4]) == ledger.decided_by(exception)
 }
 
-spec fn shows_false_path(row: [Text], route: Route, ledger: Ledger) -> Bool {
+spec fn shows_false_path(row: [Text], exception: Patterns, ledger: Ledger) -> Bool {
   row.size == 5
     and row[0] == "falsepath"
-    and row[1] == route.start
-    and row[2] == route.end
-    and parsed_int(row[4]) == ledger.waived_by(route)
+    and row[1] == exception.start
+    and row[2] == exception.end
+    and parsed_int(row[4]) == ledger.waived_by(exception)
 }
 
 // Whether each multicycle that has a star, and each false path, has a row with its reach.
 spec fn lists_exceptions(rows: [List<Text>], ledger: Ledger) -> Bool {
-  (every route, _ in ledger.constraints.multicycles {
-    not has_star(route) or any row in rows { shows_multicycle(row, route, ledger) }
+  (every exception, _ in ledger.constraints.multicycles {
+    not has_star(exception) or any row in rows { shows_multicycle(row, exception, ledger) }
   })
-    and every route in ledger.constraints.false_paths {
-      any row in rows { shows_false_path(row, route, ledger) }
+    and every exception in ledger.constraints.false_paths {
+      any row in rows { shows_false_path(row, exception, ledger) }
     }
 }
 
@@ -194,39 +194,41 @@ fn exception_table(ledger: Ledger) -> Text {
 }
 
 fn multicycle_rows(ledger: Ledger) -> List<List<Text>> {
-  claim every route, _ in ledger.constraints.multicycles {
-    not has_star(route) or any row in result { shows_multicycle(row, route, ledger) }
+  claim every exception, _ in ledger.constraints.multicycles {
+    not has_star(exception) or any row in result { shows_multicycle(row, exception, ledger) }
   }
 
-  starred = ledger.constraints.multicycles.filter((route, _) => has_star(route))
-  routes = starred.keys().sorted()
+  starred = ledger.constraints.multicycles.filter((exception, _) => has_star(exception))
+  exceptions = starred.keys().sorted()
 
   // These two steps keep the proof quick.
-  prove every route in routes { ledger.constraints.multicycles.has(route) }
-  prove every route, _ in ledger.constraints.multicycles {
-    not has_star(route) or routes.has(route)
+  prove every exception in exceptions { ledger.constraints.multicycles.has(exception) }
+  prove every exception, _ in ledger.constraints.multicycles {
+    not has_star(exception) or exceptions.has(exception)
   }
 
-  routes.map(route => multicycle_row(route, ledger))
+  exceptions.map(exception => multicycle_row(exception, ledger))
 }
 
-fn multicycle_row(route: Route, ledger: Ledger) -> List<Text> {
-  require ledger.constraints.multicycles.has(route)
+fn multicycle_row(exception: Patterns, ledger: Ledger) -> List<Text> {
+  require ledger.constraints.multicycles.has(exception)
 
-  claim shows_multicycle(result, route, ledger)
+  claim shows_multicycle(result, exception, ledger)
 
-  cycles = ledger.constraints.multicycles[route]
-  ["multicycle", route.start, route.end, "{cycles}", "{ledger.decided_by(route)}"]
+  cycles = ledger.constraints.multicycles[exception]
+  ["multicycle", exception.start, exception.end, "{cycles}", "{ledger.decided_by(exception)}"]
 }
 
 fn false_path_rows(ledger: Ledger) -> List<List<Text>> {
-  claim every route in ledger.constraints.false_paths {
-    any row in result { shows_false_path(row, route, ledger) }
+  claim every exception in ledger.constraints.false_paths {
+    any row in result { shows_false_path(row, exception, ledger) }
   }
 
-  ledger.constraints.false_paths.keys()
-    .sorted()
-    .map(route => ["falsepath", route.start, route.end, "-", "{ledger.waived_by(route)}"])
+  ledger.constraints.false_paths.keys().sorted().map(exception => false_path_row(exception, ledger))
+}
+
+fn false_path_row(exception: Patterns, ledger: Ledger) -> List<Text> {
+  ["falsepath", exception.start, exception.end, "-", "{ledger.waived_by(exception)}"]
 }
 
 // A message for each exception that no check has matched.
@@ -236,11 +238,11 @@ pub fn unused_exception_messages(ledger: Ledger) -> List<Text> {
     + unmatched_messages("false path", unused.false_paths)
 }
 
-fn unmatched_messages(noun: Str, exceptions: [Route]) -> List<Text> {
+fn unmatched_messages(noun: Str, exceptions: [Patterns]) -> List<Text> {
   exceptions
-    .map(route => printf.replace_control_chars("{route.start} to {route.end}"))
+    .map(exception => printf.replace_control_chars("{exception.start} to {exception.end}"))
     .sorted()
-    .map(route => "no check matches the {noun} from {route}")
+    .map(ends => "no check matches the {noun} from {ends}")
 }
 
 fn warnings(ledger: Ledger) -> Text {

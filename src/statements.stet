@@ -1,6 +1,6 @@
 // One line of the input format, which README.md describes.
 
-import ./timing { Check, Cycles, Kind, Period, Route }
+import ./timing { Check, Cycles, Kind, Patterns, Period, Route }
 
 // How many setup and hold lines a whole run says that it has.
 pub type CheckCount = Int where it >= 1
@@ -8,8 +8,8 @@ pub type CheckCount = Int where it >= 1
 pub type Statement =
   | count(CheckCount)
   | clock(name: Text, period: Period)
-  | multicycle(Route, Cycles)
-  | false_path(Route)
+  | multicycle(Patterns, Cycles)
+  | false_path(Patterns)
   | check(Check)
 
 pub table Malformed | message: LogLine {
@@ -47,15 +47,15 @@ pub spec fn spells(words: Words, statement: Statement) -> Bool {
       and words[0] == "clock"
       and words[1] == name
       and parsed_int(words[2]) == period
-    :multicycle(route, cycles) => words.size == 4
+    :multicycle(patterns, cycles) => words.size == 4
       and words[0] == "multicycle"
-      and words[1] == route.start
-      and words[2] == route.end
+      and words[1] == patterns.start
+      and words[2] == patterns.end
       and parsed_int(words[3]) == cycles
-    :false_path(route) => words.size == 3
+    :false_path(patterns) => words.size == 3
       and words[0] == "falsepath"
-      and words[1] == route.start
-      and words[2] == route.end
+      and words[1] == patterns.start
+      and words[2] == patterns.end
     :check(check) => words.size == 6
       and words[0] == (if check.kind is :setup { "setup" } else { "hold" })
       and words[1] == check.clock
@@ -135,12 +135,12 @@ fn parse_clock(fields: [Str]) -> Statement fails Malformed {
 
 fn parse_multicycle(fields: [Str]) -> Statement fails Malformed {
   [start, end, cycles] = fields else fail :exception_fields
-  :multicycle(Route { start, end }, positive(cycles) else fail :bad_cycles)
+  :multicycle(Patterns { start, end }, positive(cycles) else fail :bad_cycles)
 }
 
 fn parse_false_path(fields: [Str]) -> Statement fails Malformed {
   [start, end] = fields else fail :false_path_fields
-  :false_path(Route { start, end })
+  :false_path(Patterns { start, end })
 }
 
 fn parse_check(kind: Kind, fields: [Str]) -> Statement fails Malformed {

@@ -1,7 +1,10 @@
 expect parse("checks 417") == :count(417)
 expect parse("clock core 1000") == :clock("core", 1000)
-expect parse("multicycle u/a[0] u/b#1 3") == :multicycle(Route { start: "u/a[0]", end: "u/b#1" }, 3)
-expect parse("falsepath cfg[*] *") == :false_path(Route { start: "cfg[*]", end: "*" })
+
+expect parse("multicycle u/a[0] u/b#1 3")
+  == :multicycle(Patterns { start: "u/a[0]", end: "u/b#1" }, 3)
+
+expect parse("falsepath cfg[*] *") == :false_path(Patterns { start: "cfg[*]", end: "*" })
 
 test "a check reads back as it was written" (kind: Kind, arrival: Int, required: Int) {
   route = Route { start: "a", end: "b" }

@@ -5,11 +5,15 @@ pub type Kind = setup | hold
 pub type Period = Int where it >= 1
 pub type Cycles = Int where it >= 1
 
-// A path through the design, by the names of its start point and its endpoint. In an exception
-// they're patterns.
+// A path through the design, by the names of its start point and its endpoint.
 pub data Route { start: Text, end: Text }
 
 pub Route is Ordered
+
+// An exception's patterns for the start and the end of a path. It's the same type as a Route, since
+// callers write one as a Route, and since patterns are read as plain names to see which of two
+// exceptions is narrower.
+pub type Patterns = Route
 
 // One check of a timing run. `clock` captures the data, and `required` is the time before any
 // multicycle exception is applied.

@@ -2,7 +2,7 @@
 
 part of matcher
 
-proof fn plain_covers_only_itself(exception: Route, route: Route) {
+proof fn plain_covers_only_itself(exception: Patterns, route: Route) {
   require not has_star(exception)
 
   claim covers(exception, route) == (route == exception)
@@ -11,7 +11,7 @@ proof fn plain_covers_only_itself(exception: Route, route: Route) {
   plain_pattern_matches_only_itself(exception.end, route.end)
 }
 
-proof fn covering_is_transitive(outer: Route, inner: Route, route: Route) {
+proof fn covering_is_transitive(outer: Patterns, inner: Patterns, route: Route) {
   claim if covers(outer, inner) and covers(inner, route) { covers(outer, route) }
 
   // It holds of the starts and of the ends.
@@ -20,7 +20,7 @@ proof fn covering_is_transitive(outer: Route, inner: Route, route: Route) {
 }
 
 // The narrowest of these that match the path. They have no cycle, so one pass finds it.
-spec fn a_narrowest(exceptions: [Route], route: Route) -> Route? {
+spec fn a_narrowest(exceptions: [Patterns], route: Route) -> Patterns? {
   decreases exceptions.size
 
   claim match result {

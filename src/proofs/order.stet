@@ -44,7 +44,7 @@ pub proof fn order_changes_no_total(a: Ledger, b: Ledger, clock: Text, end: Text
   )
 }
 
-pub proof fn order_changes_no_reach(a: Ledger, b: Ledger, exception: Route) {
+pub proof fn order_changes_no_reach(a: Ledger, b: Ledger, exception: Patterns) {
   require are_reordered(a, b)
 
   claim a.waived == b.waived
@@ -84,7 +84,7 @@ proof fn same_checks_are_timed(a: Ledger, b: Ledger) {
 proof fn same_deciders(a: Constraints, b: Constraints, route: Route) {
   require a == b
 
-  claim every exception: Route { a.decides(exception, route) == b.decides(exception, route) }
+  claim every exception: Patterns { a.decides(exception, route) == b.decides(exception, route) }
 }
 
 proof fn same_slack(a: Constraints, b: Constraints, check: Check) {
