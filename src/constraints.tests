@@ -7,7 +7,7 @@ test "a clock may be repeated, but not given another period" {
   expect constraints.periods.get("core") == 1000 and constraints.periods.size == 2
 }
 
-test "an exception may be repeated, but not given another count" {
+test "a multicycle may be repeated, but not given another count" {
   var constraints = Constraints()
   patterns = Patterns { start: "a", end: "b" }
   constraints.add_multicycle(patterns, 2)

@@ -43,5 +43,5 @@ fn has_unsafe_char(cell: Str) -> Bool {
     and cell.chars.any(char => char.is_unsafe_to_print())
 }
 
-// The cell as the library's tables show it, with nothing that could send codes to a terminal.
+// The cell as `unicode.format_table` shows it, with nothing that could send codes to a terminal.
 fn made_safe(cell: Text) -> Text { unicode.format_table([[cell]], []).trim_suffix("\n") }

@@ -4,7 +4,7 @@ fn check_of(kind: Kind, clock: Str, start: Str, end: Str, arrival: Int, required
   Check { kind, clock, route: Route { start, end }, arrival, required }
 }
 
-// Two clocks, and an exception of two cycles from a to z.
+// Two clocks, and a multicycle of two cycles from a to z.
 fn empty_ledger() -> Ledger {
   var constraints = Constraints()
   constraints.add_clock("core", 1000)
@@ -13,7 +13,7 @@ fn empty_ledger() -> Ledger {
   Ledger(constraints)
 }
 
-test "an exception moves just its own path, by the period of the check's clock" {
+test "a multicycle moves just its own path, by the period of the check's clock" {
   var ledger = empty_ledger()
   expect ledger.add(check_of(:setup, "core", "a", "z", 1500, 900)) == 1400
   expect ledger.add(check_of(:hold, "core", "a", "z", 100, 20)) == -920
@@ -53,7 +53,7 @@ test "a check that can't be counted is refused" {
   expect ledger.totals.both.checks == 1 and ledger.unused_exceptions().multicycles.size == 1
 }
 
-test "an exception is unused until a check matches it" {
+test "a multicycle is unused until a check matches it" {
   var ledger = empty_ledger()
   ledger.add(check_of(:setup, "core", "a", "y", 0, 0))
   expect ledger.unused_exceptions().multicycles == [Patterns { start: "a", end: "z" }]

@@ -10,7 +10,7 @@ fn error_of(text: Str) -> Text {
   "no error"
 }
 
-test "clocks and exceptions may come after their checks, in another source" {
+test "clocks and multicycles may come after their checks, in another source" {
   ledger = load([
     source("checks", "setup core a b 50 10"),
     source("rules", "multicycle a b 3\nclock core 10\n"),

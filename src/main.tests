@@ -11,7 +11,7 @@ pub fn with_tool(scene: fn()) {
   files: [(Str, [u8])] = [
     ("clocks", "clock core 1000\n"),
     ("checks", "setup core a b 1500 950\n"),
-    ("exceptions", "multicycle a b 2\n"),
+    ("multicycles", "multicycle a b 2\n"),
     ("bad", "hold core a b 40 30\nhold core a b 40\n"),
   ]
 
@@ -34,7 +34,7 @@ test "the exit code follows the verdict" with scenarios {
   with_tool(() => {
     expect outcome("clocks checks")
       == "1 FAIL: 1 of 1 check failed at 1 endpoint, WNS -550 ps, TNS -550 ps"
-    expect outcome("checks clocks exceptions") == "0 PASS: 0 of 1 check failed"
+    expect outcome("checks clocks multicycles") == "0 PASS: 0 of 1 check failed"
     expect outcome("clocks") == "1 FAIL: there are no checks"
     expect outcome("", "clock c 5\nhold c a b 1 1") == "0 PASS: 0 of 1 check failed"
   })

@@ -41,7 +41,7 @@ test "a failing run lists its endpoints, then its totals, then the verdict" {
     """
 }
 
-test "a passing run has no endpoints, but warns of an unused exception" {
+test "a passing run has no endpoints, but warns of an unused multicycle" {
   expect report_of("clock core 10\nmulticycle a typo 2\nsetup core a b 4 9") == """
     Clock       Kind   WNS ps  TNS ps  Failing  Checks
     core        setup       0       0        0       1

@@ -18,7 +18,7 @@ pub table Malformed | message: LogLine {
   unknown_keyword   | "expected checks, clock, multicycle, falsepath, setup or hold"
   count_fields      | "expected checks N"
   clock_fields      | "expected clock NAME PERIOD"
-  exception_fields  | "expected multicycle START END CYCLES"
+  multicycle_fields | "expected multicycle START END CYCLES"
   false_path_fields | "expected falsepath START END"
   check_fields      | "expected setup or hold, then CLOCK START END ARRIVAL REQUIRED"
   bad_count         | "a count of checks must be a whole number, at least 1, that fits in 64 bits"
@@ -134,7 +134,7 @@ fn parse_clock(fields: [Str]) -> Statement fails Malformed {
 }
 
 fn parse_multicycle(fields: [Str]) -> Statement fails Malformed {
-  [start, end, cycles] = fields else fail :exception_fields
+  [start, end, cycles] = fields else fail :multicycle_fields
   :multicycle(Patterns { start, end }, positive(cycles) else fail :bad_cycles)
 }
 

@@ -22,7 +22,7 @@ test "a line with the wrong fields is refused" {
   expect parse("Setup core a b 1 2") fails :unknown_keyword
   expect parse(each("checks", "checks 1 2", "checks #1")) fails :count_fields
   expect parse(each("clock", "clock core", "clock core 1 2")) fails :clock_fields
-  expect parse(each("multicycle a 2", "multicycle a b 2 3")) fails :exception_fields
+  expect parse(each("multicycle a 2", "multicycle a b 2 3")) fails :multicycle_fields
   expect parse(each("falsepath", "falsepath a", "falsepath a b 2")) fails :false_path_fields
   expect parse(
     each("hold core a b 1", "hold core a b 1 2 3", "hold core a #b 1 2")

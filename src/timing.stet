@@ -16,10 +16,10 @@ pub Route is Ordered
 pub type Patterns = Route
 
 // One check of a timing run. `clock` captures the data, and `required` is the time before any
-// multicycle exception is applied.
+// multicycle is applied.
 pub data Check { kind: Kind, clock: Text, route: Route, arrival: Int, required: Int }
 
-// How much later the capture edge comes. `cycles` is none for a path with no exception.
+// How much later the capture edge comes. `cycles` is none for a path with no multicycle.
 pub fn edge_shift(kind: Kind, period: Period, cycles: Cycles?) -> i128 {
   claim if cycles is none { result == 0 }
   claim if cycles is some(n) and kind is :setup { result == n * period }
@@ -51,14 +51,14 @@ pub fn Check.slack(self, period: Period, cycles: Cycles?) -> i128 {
   }
 }
 
-// An exception never moves the two edges by the same amount.
+// A multicycle never moves the two edges by the same amount.
 pub proof fn hold_edge_trails_by_one_period(period: Period, cycles: Cycles) {
   claim edge_shift(:setup, period, cycles) - edge_shift(:hold, period, cycles) == period
   claim edge_shift(:setup, period, cycles) != edge_shift(:hold, period, cycles)
 }
 
-// An exception can't hide a hold violation, or cause a setup violation.
-pub proof fn exception_only_relaxes_setup(check: Check, period: Period, cycles: Cycles) {
+// Compared with having none, a multicycle can't hide a hold violation or cause a setup violation.
+pub proof fn multicycle_only_relaxes_setup(check: Check, period: Period, cycles: Cycles) {
   claim if check.kind is :hold { check.slack(period, cycles) <= check.slack(period, none) }
   claim if check.kind is :setup { check.slack(period, cycles) > check.slack(period, none) }
 }

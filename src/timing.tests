@@ -2,7 +2,7 @@ fn check_of(kind: Kind, arrival: Int, required: Int) -> Check {
   Check { kind, clock: "core", route: Route { start: "a", end: "b" }, arrival, required }
 }
 
-test "with no exception, slack is the distance to the required time" {
+test "with no multicycle, slack is the distance to the required time" {
   expect check_of(:setup, 900, 950).slack(1000, none) == 50
   expect check_of(:setup, 951, 950).slack(1000, none) == -1
   expect check_of(:hold, 80, 30).slack(1000, none) == 50

@@ -3,7 +3,7 @@
 import server/scenarios { CommandResult, run_command }
 import ../main { refusal, with_tool }
 
-test "with --strict, misspelled exceptions are refused and don't hide a violation" with scenarios {
+test "with --strict, misspelled multicycles are refused and don't hide a violation" with scenarios {
   with_tool(() => {
     input = "clock c 1000\nmulticycle a zz 2\nmulticycle b wrong_q 2\nhold c a z 100 30\n"
     expect run_command("--strict", input: input) == CommandResult {
@@ -24,7 +24,7 @@ test "with --strict, a misspelled false path is refused, after the multicycles" 
   })
 }
 
-test "with --strict, a run whose exceptions all match gets its usual report" with scenarios {
+test "with --strict, a run whose multicycles all match gets its usual report" with scenarios {
   with_tool(() => {
     stdout = """
       Endpoint  Clock  Fails  WNS ps  TNS ps  Failing  Checks
@@ -53,12 +53,12 @@ type Arrival = Int where 0 <= it <= 1999
 data Hop { start: Pin, end: Pin }
 data Hold { hop: Hop, arrival: Arrival }
 
-test "--strict names just the exceptions that match no check, and else changes nothing" (
-  exceptions: List<Hop>,
+test "--strict names just the multicycles that match no check, and else changes nothing" (
+  multicycles: List<Hop>,
   holds: List<Hold>,
 ) with scenarios {
   var input = "clock core 1000\n"
-  for hop in exceptions { input.add("multicycle {hop.start.name} {hop.end.name} 2\n") }
+  for hop in multicycles { input.add("multicycle {hop.start.name} {hop.end.name} 2\n") }
   for hold in holds {
     input.add("hold core {hold.hop.start.name} {hold.hop.end.name} {hold.arrival} 30\n")
   }
@@ -67,7 +67,7 @@ test "--strict names just the exceptions that match no check, and else changes n
   for start in Pin.all {
     for end in Pin.all {
       hop = Hop { start, end }
-      if exceptions.has(hop) and not holds.any(hold => hold.hop == hop) {
+      if multicycles.has(hop) and not holds.any(hold => hold.hop == hop) {
         stderr.add(
           "slack: no check matches the multicycle exception from {start.name} to {end.name}\n"
         )
