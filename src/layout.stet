@@ -1,6 +1,7 @@
 // Lays out the report's tables.
 
 import unicode { Align }
+import ./safe_text
 
 // A wider cell sticks out of its column, or one very long name would swell every row.
 const max_column_width = 300
@@ -15,7 +16,7 @@ pub fn table(take rows: List<List<Text>>, alignments: [Align]) -> Text {
   var widths = alignments.map(_ => 0)
   for edit row in rows {
     for column, edit cell in row {
-      if has_unsafe_char(cell) { cell = made_safe(cell) }
+      if has_unsafe_char(cell) { cell = safe_text.for_table(cell) }
       width = unicode.display_width(cell)
       if width <= max_column_width { widths[column] = max(widths[column], width) }
     }
@@ -42,6 +43,3 @@ fn has_unsafe_char(cell: Str) -> Bool {
   cell.bytes.skip(0, printable_ascii) < cell.size
     and cell.chars.any(char => char.is_unsafe_to_print())
 }
-
-// The cell as `unicode.format_table` shows it, with nothing that could send codes to a terminal.
-fn made_safe(cell: Text) -> Text { unicode.format_table([[cell]], []).trim_suffix("\n") }

@@ -2,9 +2,9 @@
 
 part proofs/loading
 
-import system
 import ./constraints { Conflict, Constraints, Multicycle }
 import ./ledger { Ledger, Refusal, slack_under }
+import ./safe_text
 import ./statements { CheckCount, Malformed, Statement, Words, is_bad_check, spells, words_of }
 import ./timing { Check, Cycles, Patterns, Period }
 
@@ -261,14 +261,14 @@ table Problem.message(self) -> LogLine {
 }
 
 fn shown(multicycle: Multicycle) -> LogLine {
-  system.unquoted_line(
+  safe_text.for_error(
     "multicycle {multicycle.patterns.start} {multicycle.patterns.end} {multicycle.cycles}"
   )
 }
 
 pub LoadError is Shown {
   fn text(self) -> LogLine {
-    "{system.unquoted_line(@source)}:{@line}: {@problem.message()}"
+    "{safe_text.for_error(@source)}:{@line}: {@problem.message()}"
   }
 }
 

@@ -13,8 +13,8 @@
 
 import cli
 import io
-import system
 import ./loading { Source }
+import ./safe_text
 
 pub fn read_sources(files: [cli.File]) -> List<Source> {
   claim if succeeds and files.is_empty() {
@@ -183,7 +183,7 @@ data NamedTwice { name: Text, earlier: Text }
 
 NamedTwice is Shown {
   fn text(self) -> LogLine {
-    "{system.unquoted_line(@name)}: this file is already named as {system.unquoted_line(@earlier)}"
+    "{safe_text.for_error(@name)}: this file is already named as {safe_text.for_error(@earlier)}"
   }
 }
 

@@ -1,11 +1,11 @@
 // The text that a signoff review reads: failing endpoints, totals, exceptions and a verdict.
 
-import printf
 import unicode
 import ./layout
 import ./ledger { Ledger }
 import ./matcher { has_star }
 import ./ranking { Violator }
+import ./safe_text
 import ./timing { Patterns }
 import ./totals { Tally, Totals }
 
@@ -240,7 +240,7 @@ pub fn unused_exception_messages(ledger: Ledger) -> List<Text> {
 
 fn unmatched_messages(noun: Str, exceptions: [Patterns]) -> List<Text> {
   exceptions
-    .map(exception => printf.replace_control_chars("{exception.start} to {exception.end}"))
+    .map(exception => safe_text.for_warning("{exception.start} to {exception.end}"))
     .sorted()
     .map(ends => "no check matches the {noun} from {ends}")
 }
