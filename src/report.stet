@@ -224,11 +224,14 @@ fn false_path_rows(ledger: Ledger) -> List<List<Text>> {
     any row in result { shows_false_path(row, exception, ledger) }
   }
 
-  ledger.constraints.false_paths.keys().sorted().map(exception => false_path_row(exception, ledger))
-}
-
-fn false_path_row(exception: Patterns, ledger: Ledger) -> List<Text> {
-  ["falsepath", exception.start, exception.end, "-", "{ledger.waived_by(exception)}"]
+  exceptions = ledger.constraints.false_paths.keys().sorted()
+  exceptions.map(exception => [
+    "falsepath",
+    exception.start,
+    exception.end,
+    "-",
+    "{ledger.waived_by(exception)}",
+  ])
 }
 
 // A message for each exception that no check has matched.
