@@ -10,9 +10,14 @@ type Bit = Int where 0 <= it < 256
 
 spec fn Signature.has(self, bit: Bit) -> Bool { ((@words[bit / 64] >> (bit % 64)) & 1) == 1 }
 
+// A run is hashed as a number in this base, the usual one for short text. It's odd, so runs that
+// differ in just one byte get different bits. Any other hash would give the same matches, but might
+// rule out fewer patterns.
+const hash_base = 31
+
 fn bit_for(first: u8, second: u8, third: u8) -> Bit? {
   if first == '*' or second == '*' or third == '*' { return none }
-  (Int(first) * 961 + Int(second) * 31 + Int(third)) % 256
+  (Int(first) * hash_base * hash_base + Int(second) * hash_base + Int(third)) % 256
 }
 
 // Whether a run that ends before `limit` sets this bit.
