@@ -1,7 +1,7 @@
 #!/bin/sh
 # Changes real files and links partway through a run of $PROGRAM. The named pipe `slow` holds the
 # run up after the files before it are read, as a large file would.
-set -eu
+. "$(dirname "$0")/helpers.sh"
 
 # Starts a case in an empty folder, with a run in `a` and `b` that fails its hold check. The files
 # are old, so that any write changes their time.
@@ -23,28 +23,18 @@ rerun() {
 during() {
   change=$1
   shift
-  names=$*
   eval "$change" > slow &
-  code=0
-  "$PROGRAM" "$@" > out 2> errors || code=$?
+  capture "$PROGRAM" "$@"
   wait $!
-}
-
-unexpected() {
-  echo "$change, during slack $names: exit code $code"
-  cat out errors
-  exit 1
-}
-
-expect_error() {
-  [ $code = 2 ] && [ ! -s out ] && [ "$(cat errors)" = "slack: $1" ] || unexpected
+  last_run="$change, during slack $*"
 }
 
 expect_changed() { expect_error "\"$1\": it has changed since it was read"; }
 
 expect_usual_report() {
-  verdict='FAIL: 1 of 2 checks failed at 1 endpoint, WNS -10 ps, TNS -10 ps'
-  [ $code = 1 ] && [ ! -s errors ] && [ "$(tail -n 1 out)" = "$verdict" ] || unexpected
+  expect_code 1
+  expect_verdict 'FAIL: 1 of 2 checks failed at 1 endpoint, WNS -10 ps, TNS -10 ps'
+  [ ! -s errors ] || fail_expecting 'no errors'
 }
 
 top=$PWD

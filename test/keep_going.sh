@@ -1,15 +1,7 @@
 #!/bin/sh
 # Runs two million checks through $PROGRAM with --keep-going, when three of them are bad and when
 # half are. Each bad line has to be named, and the report has to be that of the other lines.
-set -eu
-export LC_ALL=C
-
-# Runs a command, and checks that it exits with 1.
-expect_fail() {
-  code=0
-  "$@" || code=$?
-  [ "$code" = 1 ] || { echo "$*: expected exit code 1, but got $code" >&2; exit 1; }
-}
+. "$(dirname "$0")/helpers.sh"
 
 printf 'clock core 1000\nmulticycle top/d1* * 2\nfalsepath * top/q7\n' > design
 echo 'checks 2000000' > count
@@ -29,15 +21,15 @@ for every in 666666 2; do
     }
   }' > in
 
-  expect_fail "$PROGRAM" design good > usual
+  expect_exit 1 "$PROGRAM" design good
   {
-    sed '$d' usual
+    sed '$d' out
     printf 'Warning: %d lines were left out\n\n' $((2000000 / every))
-    tail -n 1 usual
+    tail -n 1 out
   } > expected
 
   # No message is lost, even to a reader that's slow to start.
-  expect_fail "$PROGRAM" --keep-going --strict count design in 2>&1 > out | { sleep 1; cat; } > errors
+  expect_exit 1 with_slow_reader "$PROGRAM" --keep-going --strict count design in
   cmp named errors
   cmp expected out
 done

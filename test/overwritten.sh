@@ -1,7 +1,7 @@
 #!/bin/sh
 # Runs $PROGRAM on a file that keeps being overwritten, both by its name and as standard input.
 # The file always has a failing check, at its start or at its end, so no run may pass.
-set -eu
+. "$(dirname "$0")/helpers.sh"
 
 padding=30000000
 {
@@ -27,11 +27,10 @@ move() {
 
 # Runs a command, which has to find a failing check or say that the file changed.
 expect_no_pass() {
-  code=0
-  "$@" > out 2>&1 || code=$?
-  case "$code $(tail -n 1 out)" in
+  capture "$@"
+  case "$code $(cat out errors | tail -n 1)" in
     '1 FAIL: '[12]' of 2 checks failed'* | '2 slack: '*'it has changed since it was read') ;;
-    *) echo "$*: exit code $code"; cat out; exit 1 ;;
+    *) fail_expecting 'a failing check, or an error that the file changed' ;;
   esac
 }
 

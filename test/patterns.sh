@@ -1,15 +1,7 @@
 #!/bin/sh
 # Runs two million checks with 200 patterns through $PROGRAM, and compares its exception table and
 # its verdict with what awk works out from the numbers in the names.
-set -eu
-export LC_ALL=C
-
-# Runs the program on the file in, and checks its exit code. The limit only has to catch a stall.
-expect_exit() {
-  code=0
-  timeout 60 "$PROGRAM" --strict in > out || code=$?
-  [ "$code" = "$1" ] || { echo "expected exit code $1, but got $code"; exit 1; }
-}
+. "$(dirname "$0")/helpers.sh"
 
 # Each of 66 blocks has a multicycle, a narrower one for its divider, and a false path.
 awk '
@@ -57,9 +49,9 @@ BEGIN {
   cat verdict
 } > expected
 
-expect_exit 1
-sed -n '/^Exception/,$p' out | tr -s ' ' | diff expected - > differences ||
-  { head -n 20 differences; exit 1; }
+# The time limit only has to catch a stall.
+expect_exit 1 timeout 60 "$PROGRAM" --strict in
+sed -n '/^Exception/,$p' out | expect_rows expected
 
 # Neither a million stars in a row, nor stars that could each go in many places, stall a run.
 awk '
@@ -76,5 +68,5 @@ BEGIN {
   for (n = 0; n < 200000; n++) print "setup core", name, "q 2000 0"
   print "setup core", name "b", "q 2000 0"
 }' > in
-expect_exit 0
-[ "$(tail -n 1 out)" = 'PASS: 0 of 200000 checks failed, 1 waived' ]
+expect_exit 0 timeout 60 "$PROGRAM" --strict in
+expect_verdict 'PASS: 0 of 200000 checks failed, 1 waived'

@@ -1,8 +1,7 @@
 #!/bin/sh
 # Runs a million checks on 200,000 endpoints and 200 clocks through $PROGRAM, and compares every
 # row of its report with what awk works out.
-set -eu
-export LC_ALL=C
+. "$(dirname "$0")/helpers.sh"
 
 # Writes the input, and the unsorted rows and the verdict that it should give.
 awk '
@@ -76,14 +75,12 @@ BEGIN {
   cat verdict
 } > expected
 
-code=0
-"$PROGRAM" --strict in > out || code=$?
-[ "$code" = 1 ]
-tr -s ' ' < out | diff expected - > differences || { head -n 20 differences; exit 1; }
+expect_exit 1 "$PROGRAM" --strict in
+expect_rows expected < out
 
 # Every one of many unmatched exceptions is named, even to a reader that's slow to start.
 awk 'BEGIN { for (n = 0; n < 100000; n++) print "multicycle a z" n, 2 }' > unmatched
-"$PROGRAM" --strict unmatched 2>&1 > out | { sleep 1; cat; } > errors
+expect_exit 2 with_slow_reader "$PROGRAM" --strict unmatched
 [ ! -s out ]
 awk '{ print "slack: no check matches the multicycle exception from", $2, "to", $3 }' unmatched |
   sort | cmp - errors
@@ -92,8 +89,10 @@ awk '{ print "slack: no check matches the multicycle exception from", $2, "to", 
 awk 'BEGIN { print "clock c 1000"; for (n = 0; n < 100000; n++) print "setup c a q" n, 990, 950 }' > short
 long=$(head -c 3000 /dev/zero | tr '\0' x)
 echo "setup c a $long 990 950" > long
-"$PROGRAM" short | grep '^q' > expected
-"$PROGRAM" short long | head -c 10000000 > out
+expect_exit 1 "$PROGRAM" short
+grep '^q' out > expected
+expect_exit 1 "$PROGRAM" short long
+[ "$(wc -c < out)" -le 10000000 ]
 grep '^q' out | cmp - expected
 grep -qx "$long  c      setup     -40     -40        1       1" out
 
@@ -103,5 +102,6 @@ awk 'BEGIN {
   for (n = 0; n < 20000; n++) { file = "many/" n; print "setup c a q" n, 900, 950 > file; close(file) }
 }'
 printf 'clock c 1000\nchecks 20000\n' > design
-(ulimit -n 64; "$PROGRAM" design many/*) > out
-grep -qx 'PASS: 0 of 20000 checks failed' out
+ulimit -n 64
+expect_exit 0 "$PROGRAM" design many/*
+expect_verdict 'PASS: 0 of 20000 checks failed'
