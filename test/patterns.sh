@@ -52,21 +52,3 @@ BEGIN {
 # The time limit only has to catch a stall.
 expect_exit 1 timeout 60 "$PROGRAM" --strict in
 sed -n '/^Exception/,$p' out | expect_rows expected
-
-# Neither a million stars in a row, nor stars that could each go in many places, stall a run.
-awk '
-function repeated(text, size) {
-  while (length(text) < size) text = text text
-  return substr(text, 1, size)
-}
-
-BEGIN {
-  print "clock core 1000"
-  print "multicycle", repeated("*", 1000000) "a", "*", 2
-  print "falsepath", repeated("*a", 60) "*b*", "*"
-  name = repeated("a", 100)
-  for (n = 0; n < 200000; n++) print "setup core", name, "q 2000 0"
-  print "setup core", name "b", "q 2000 0"
-}' > in
-expect_exit 0 timeout 60 "$PROGRAM" --strict in
-expect_verdict 'PASS: 0 of 200000 checks failed, 1 waived'

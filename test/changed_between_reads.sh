@@ -1,6 +1,6 @@
 #!/bin/sh
-# Changes real files and links partway through a run of $PROGRAM. The named pipe `slow` holds the
-# run up after the files before it are read, as a large file would.
+# Changes real files and links between two of $PROGRAM's reads. The named pipe `slow` holds the run
+# up after the files before it are read, as a large file would.
 . "$(dirname "$0")/helpers.sh"
 
 # Starts a case in an empty folder, with a run in `a` and `b` that fails its hold check. The files

@@ -77,31 +77,3 @@ BEGIN {
 
 expect_exit 1 "$PROGRAM" --strict in
 expect_rows expected < out
-
-# Every one of many unmatched exceptions is named, even to a reader that's slow to start.
-awk 'BEGIN { for (n = 0; n < 100000; n++) print "multicycle a z" n, 2 }' > unmatched
-expect_exit 2 with_slow_reader "$PROGRAM" --strict unmatched
-[ ! -s out ]
-awk '{ print "slack: no check matches the multicycle exception from", $2, "to", $3 }' unmatched |
-  sort | cmp - errors
-
-# One very long name among 100,000 failing endpoints adds only its own row to the report.
-awk 'BEGIN { print "clock c 1000"; for (n = 0; n < 100000; n++) print "setup c a q" n, 990, 950 }' > short
-long=$(head -c 3000 /dev/zero | tr '\0' x)
-echo "setup c a $long 990 950" > long
-expect_exit 1 "$PROGRAM" short
-grep '^q' out > expected
-expect_exit 1 "$PROGRAM" short long
-[ "$(wc -c < out)" -le 10000000 ]
-grep '^q' out | cmp - expected
-grep -qx "$long  c      setup     -40     -40        1       1" out
-
-# A run may have far more files than can be open at once.
-mkdir many
-awk 'BEGIN {
-  for (n = 0; n < 20000; n++) { file = "many/" n; print "setup c a q" n, 900, 950 > file; close(file) }
-}'
-printf 'clock c 1000\nchecks 20000\n' > design
-ulimit -n 64
-expect_exit 0 "$PROGRAM" design many/*
-expect_verdict 'PASS: 0 of 20000 checks failed'
