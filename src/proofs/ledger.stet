@@ -21,7 +21,11 @@ proof fn totals_stay_tallied(before: Ledger, totals: Totals, domain: Domain, che
   claim totals.both.checks == before.totals.both.checks + 1
 
   one_more(before.totals, totals, before.timed, check, constraints)
+
+  // The same holds for the clock,
   one_more(before.clock(check.clock), domain.totals, on_clock, check, constraints)
+
+  // and for the endpoint.
   one_more(before.endpoint(check.clock, end), domain.endpoint(end), on_endpoint, check, constraints)
 }
 
